@@ -1,0 +1,59 @@
+// The arithmetic of work that repeats forever. All times are whole microseconds.
+
+// About 31 years, which leaves room to add and multiply times in 64 bits.
+pub const max_time = 1_000_000_000_000_000
+
+pub type Length = Int where 1 <= it <= max_time
+pub type Offset = Int where 0 <= it < max_time
+
+// Work that starts at `offset + n * period` for every whole number n. A run that passes the end of
+// the cycle goes on at the start of the next one.
+pub data Slot { offset: Offset, period: Length, duration: Length }
+
+// Returns the time after which both periods repeat, or none if that's over `max_time`.
+pub fn common_cycle(a: Length, b: Length) -> Length? {
+  claim if result is some(cycle) { cycle % a == 0 and cycle % b == 0 }
+
+  Length.of(try (a / a.gcd(b)).checked_mul(b))
+}
+
+pub spec fn start_of(slot: Slot, run: Int) -> Int { slot.offset + run * slot.period }
+
+pub spec fn end_of(slot: Slot, run: Int) -> Int { start_of(slot, run) + slot.duration }
+
+// Whichever run of each is picked, one has ended by the time that the other starts.
+pub spec fn never_overlap(a: Slot, b: Slot) -> Bool {
+  every m: Int, n: Int {
+    end_of(a, m) <= start_of(b, n) or end_of(b, n) <= start_of(a, m)
+  }
+}
+
+// The distances between a start of `a` and a start of `b` all differ by multiples of the periods'
+// greatest common divisor, so one remainder stands for every pair of runs.
+pub fn are_apart(a: Slot, b: Slot) -> Bool {
+  claim if result { never_overlap(a, b) }
+
+  beat = a.period.gcd(b.period)
+  distance = (b.offset - a.offset).floor_mod(beat)
+  prove every m: Int, n: Int {
+    (start_of(b, n) - start_of(a, m)).floor_mod(beat) == distance
+  } by {
+    same_distance(a, b, beat, m, n)
+  }
+
+  a.duration <= distance <= beat - b.duration
+}
+
+proof fn same_distance(a: Slot, b: Slot, beat: Int, m: Int, n: Int) {
+  require beat > 0, a.period % beat == 0, b.period % beat == 0
+  claim (start_of(b, n) - start_of(a, m)).floor_mod(beat) == (b.offset - a.offset).floor_mod(beat)
+
+  spec beats = n * (b.period / beat) - m * (a.period / beat)
+  prove start_of(b, n) - start_of(a, m) == b.offset - a.offset + beats * beat
+  same_remainder(b.offset - a.offset, beats, beat)
+}
+
+proof fn same_remainder(time: Int, count: Int, period: Int) {
+  require period > 0
+  claim (time + count * period).floor_mod(period) == time.floor_mod(period)
+}
