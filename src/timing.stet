@@ -53,7 +53,7 @@ proof fn same_distance(a: Slot, b: Slot, beat: Int, m: Int, n: Int) {
   same_remainder(b.offset - a.offset, beats, beat)
 }
 
-proof fn same_remainder(time: Int, count: Int, period: Int) {
+pub proof fn same_remainder(time: Int, count: Int, period: Int) {
   require period > 0
   claim (time + count * period).floor_mod(period) == time.floor_mod(period)
 }

@@ -1,19 +1,10 @@
-fn is_running(slot: Slot, time: Int) -> Bool {
-  (time - slot.offset).floor_mod(slot.period) < slot.duration
-}
+import ./model
 
 test "two slots are apart exactly when no microsecond has both running" {
   for period_a in 1..=8 {
     for period_b in 1..=8 {
       for a in every_slot(period_a) {
-        for b in every_slot(period_b) {
-          var collide = false
-          for time in 0..period_a * period_b {
-            if is_running(a, time) and is_running(b, time) { collide = true }
-          }
-
-          expect are_apart(a, b) == not collide
-        }
+        for b in every_slot(period_b) { expect are_apart(a, b) == not model.collide(a, b) }
       }
     }
   }
