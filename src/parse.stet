@@ -1,0 +1,180 @@
+// Reads a plan from its text. README.md describes the format.
+import unicode
+import ./plan { Chain, Job, Kind, Plan, network }
+import ./timing { Length, Offset, max_time }
+
+pub data Invalid { line: Int, message: Text }
+
+type Mistake { message: Text }
+
+type Parser { plan: Plan = Plan {}, job_named: Map<Text, Size> = Map(), cycle: Length = 1 }
+
+pub fn parse(text: Str) -> Plan {
+  var parser = Parser {}
+  for index, line in text.lines() {
+    parser.add_line(line) catch mistake {
+      fail Invalid { line: index + 1, message: mistake.message }
+    }
+  }
+
+  parser.plan
+}
+
+fn Parser.add_line(edit self, line: Str) {
+  spaced = line.cut('#').0.replace("->", " -> ").replace(":", " : ")
+  words = unicode.words(spaced)
+  if words.any(word => word.char_list().any(c => c.is_unsafe_to_print())) {
+    fail Mistake { message: "the line has a control character" }
+  }
+
+  match words {
+    [] => {}
+    ["controller", name] => @add_controller(name)
+    ["task", name, "on", controller, "every", period, "takes", duration, ..] =>
+      @add_job(:task, name, @controller_named(controller), period, duration, words[8..])
+    ["message", name, "every", period, "takes", duration, ..] =>
+      @add_job(:message, name, network, period, duration, words[6..])
+    ["chain", name, "within", deadline, ":", ..] => @add_chain(name, deadline, words[5..])
+    else => fail Mistake { message: expected_form(words[0]) }
+  }
+}
+
+table expected_form(keyword: Str) -> Str {
+  "controller" => "expected: controller NAME"
+  "task"       => "expected: task NAME on CONTROLLER every TIME takes TIME [at TIME]"
+  "message"    => "expected: message NAME every TIME takes TIME [at TIME]"
+  "chain"      => "expected: chain NAME within TIME: SENSOR -> ... -> MOTOR"
+  else         => "a line has to begin with controller, task, message or chain"
+}
+
+fn Parser.add_controller(edit self, name: Str) {
+  if @plan.resources.any(taken => taken == name) { fail already_taken(name) }
+  @plan.resources.push(name)
+}
+
+fn Parser.controller_named(self, name: Str) -> Size {
+  if @plan.resources.find_where(each => each == name) is some(found) and found != network {
+    return found
+  }
+
+  fail Mistake { message: "no controller named {name} is listed above this line" }
+}
+
+fn Parser.add_job(
+  edit self,
+  kind: Kind,
+  name: Str,
+  resource: Size,
+  period: Str,
+  duration: Str,
+  rest: [Str],
+) {
+  if @job_named.has(name) { fail already_taken(name) }
+
+  var job = Job {
+    name,
+    kind,
+    resource,
+    period: parse_length("period", period),
+    duration: parse_length("duration", duration),
+  }
+
+  match rest {
+    [] => {}
+    ["at", offset] => job.fixed = parse_offset(offset, job.period)
+    else => fail Mistake { message: expected_form(kind.name) }
+  }
+
+  @cycle = timing.common_cycle(@cycle, job.period)
+    else fail Mistake { message: "with this period, the cycle would take over 31 years to repeat" }
+  @job_named[name] = @plan.jobs.size
+  @plan.jobs.push(job)
+}
+
+fn Parser.add_chain(edit self, name: Str, deadline: Str, path: [Str]) {
+  if @plan.chains.any(chain => chain.name == name) { fail already_taken(name) }
+  if path.size % 2 == 0 { fail Mistake { message: expected_form("chain") } }
+
+  var steps = List<Size>()
+  for position, word in path {
+    if (word == "->") != (position % 2 == 1) { fail Mistake { message: expected_form("chain") } }
+    if word == "->" { continue }
+
+    step = @job_named.get(word)
+      else fail Mistake { message: "no task or message named {word} is listed above this line" }
+    steps.push(step)
+  }
+
+  check_route(steps.map(step => @plan.jobs[step]))
+  @plan.chains.push(Chain { name, deadline: parse_length("deadline", deadline), steps })
+}
+
+// A chain that left out a message would pass with a delay that the machine can't reach.
+fn check_route(steps: [Job]) {
+  if steps[0].kind == :message or steps[steps.size - 1].kind == :message {
+    fail Mistake { message: "a chain has to begin and end with a task" }
+  }
+
+  for position in 1..steps.size {
+    (from, to) = (steps[position - 1], steps[position])
+    if from.kind == :message and to.kind == :message {
+      fail Mistake { message: "a task has to come between the messages {from.name} and {to.name}" }
+    }
+
+    if from.kind == :task and to.kind == :task and from.resource != to.resource {
+      fail Mistake {
+        message: "{from.name} and {to.name} are on different controllers, so a message has to come between them",
+      }
+    }
+  }
+
+  var longest_delay = 0
+  for step in steps {
+    longest_delay += step.period + step.duration
+    if longest_delay > 4 * max_time {
+      fail Mistake { message: "the chain's delay is too long to count" }
+    }
+  }
+}
+
+fn already_taken(name: Str) -> Mistake { Mistake { message: "the name {name} is already taken" } }
+
+fn parse_offset(word: Str, period: Length) -> Offset {
+  offset = parse_time(word)
+  if offset >= period {
+    fail Mistake { message: "the offset has to be less than the period" }
+  }
+
+  offset
+}
+
+fn parse_length(what: Str, word: Str) -> Length {
+  Length.of(parse_time(word)) else fail Mistake { message: "the {what} can't be zero" }
+}
+
+// Keyboards give the micro sign, and some editors the Greek letter that looks the same.
+const units: List<(Text, Int)> = [
+  ("us", 1),
+  ("\u{b5}s", 1),
+  ("\u{3bc}s", 1),
+  ("ms", 1000),
+  ("s", 1_000_000),
+]
+
+// Points and commas are refused, since "1.500" is fifteen hundred to a German reader.
+fn parse_time(word: Str) -> Int {
+  for (unit, micros) in units {
+    digits = word.strip_suffix(unit) else continue
+    if digits.is_empty() or not digits.bytes.all(byte => byte.is_digit()) { break }
+
+    if digits.parse_digits(10) is some(count) and count <= max_time / micros {
+      return count * micros
+    }
+
+    fail Mistake { message: "{word} is over 31 years" }
+  }
+
+  fail Mistake {
+    message: "{word} isn't a time: write a whole number and a unit, as in 250us or 2ms",
+  }
+}

@@ -1,0 +1,103 @@
+const machine = """
+  controller a
+  controller b
+  task sense on a every 1ms takes 100us
+  message value every 2ms takes 50us at 300us
+  task drive on b every 1s takes 20µs
+
+  """
+
+// The message for a mistake in a line that follows `machine`.
+fn mistake_in(line: Str) -> Text {
+  _ = parse(machine + line) catch invalid {
+    expect invalid.line == 6
+    return invalid.message
+  }
+
+  "accepted"
+}
+
+test "reads each kind of line" {
+  expect parse(machine + "chain cut within 5ms: sense -> value->drive  # A comment") == Plan {
+    resources: ["network", "a", "b"],
+    jobs: [
+      Job { name: "sense", kind: :task, resource: 1, period: 1000, duration: 100 },
+      Job { name: "value", kind: :message, resource: 0, period: 2000, duration: 50, fixed: 300 },
+      Job { name: "drive", kind: :task, resource: 2, period: 1_000_000, duration: 20 },
+    ],
+    chains: [Chain { name: "cut", deadline: 5000, steps: [0, 1, 2] }],
+  }
+}
+
+test "reads a file from Windows, with umlauts and a no-break space" {
+  plan =
+    parse("\u{feff}controller Füller\r\n\r\ntask Maß\u{a0}on Füller every 5\u{3bc}s takes 1us\r\n")
+  expect plan.resources[1] == "Füller" and plan.jobs[0].name == "Maß" and plan.jobs[0].period == 5
+}
+
+test "a time is a whole number with a unit" {
+  time = each("1.5ms", "1,5ms", "1.000us", "100", "ms", "-1us", "+1us", "1e3us", "5min")
+  expect mistake_in("message m every {time} takes 1us")
+    == "{time} isn't a time: write a whole number and a unit, as in 250us or 2ms"
+}
+
+test "times have to be in range" {
+  expect mistake_in("message m every 0ms takes 1us") == "the period can't be zero"
+  expect mistake_in("message m every 1ms takes 0us") == "the duration can't be zero"
+  expect mistake_in("chain c within 0us: sense") == "the deadline can't be zero"
+  expect mistake_in("message m every 1ms takes 1us at 1ms")
+    == "the offset has to be less than the period"
+  expect mistake_in("message m every 1ms takes 1us at 0us") == "accepted"
+  expect mistake_in("message m every 1000000000s takes 1us") == "accepted"
+  expect mistake_in("message m every 1000000001s takes 1us") == "1000000001s is over 31 years"
+  expect mistake_in("message m every 99999999999999999999us takes 1us").ends_with("over 31 years")
+  expect mistake_in("message m every 1000000007us takes 1us")
+    == "with this period, the cycle would take over 31 years to repeat"
+}
+
+test "a chain whose delay could overflow is refused" {
+  expect parse("""
+    controller a
+    task t on a every 1000000000s takes 1us
+    chain c within 1s: t -> t -> t -> t
+    """) fails Invalid { line: 3, message: "the chain's delay is too long to count" }
+}
+
+test "names are listed once, before they're used" {
+  expect mistake_in("controller a") == "the name a is already taken"
+  expect mistake_in("controller network") == "the name network is already taken"
+  expect mistake_in("message sense every 1ms takes 1us") == "the name sense is already taken"
+  expect mistake_in("task t on A every 1ms takes 1us")
+    == "no controller named A is listed above this line"
+  expect mistake_in("task t on network every 1ms takes 1us").starts_with("no controller named")
+  expect mistake_in("chain c within 1ms: sense -> x")
+    == "no task or message named x is listed above this line"
+  expect parse(machine + "chain c within 1ms: sense\n".repeat(2)) fails Invalid { line: 7, .. }
+}
+
+test "a chain has to follow the machine's wiring" {
+  expect mistake_in("chain c within 1ms: sense -> drive")
+    == "sense and drive are on different controllers, so a message has to come between them"
+  expect mistake_in("chain c within 1ms: sense -> value")
+    == "a chain has to begin and end with a task"
+  expect mistake_in("chain c within 1ms: value -> drive")
+    == "a chain has to begin and end with a task"
+  expect mistake_in("chain c within 1ms: sense -> value -> value -> drive")
+    .starts_with("a task has to come")
+  expect mistake_in("chain c within 1ms: sense -> value -> drive -> value -> sense") == "accepted"
+}
+
+test "a malformed line is answered with its form" {
+  line = each(
+    "controller",
+    "task t every 1ms takes 1us",
+    "task t on a every 1 ms takes 1us",
+    "message m every 1ms takes 1us at",
+    "chain c within 1ms:",
+    "chain c within 1ms: sense ->",
+    "chain c within 1ms: sense value drive",
+  )
+  expect mistake_in(line).starts_with("expected: {line.cut(' ').0} NAME")
+  expect mistake_in("tsak").starts_with("a line has to begin with")
+  expect mistake_in("controller \u{1b}[2J") == "the line has a control character"
+}
