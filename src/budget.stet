@@ -1,0 +1,8 @@
+// Searches are limited by a count of their steps, and not by the clock, so that a plan gives the
+// same table on every computer. A step is about one comparison of two jobs.
+
+pub data Budget { left: Int }
+
+pub fn Budget.spend(edit self, steps: Int) { @left -= steps }
+
+pub fn Budget.is_spent(self) -> Bool { @left <= 0 }
