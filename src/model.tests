@@ -1,4 +1,5 @@
 // The spec's rules, worked out a microsecond at a time. Nothing here calls the program's code.
+import ./plan { Plan }
 import ./timing { Slot }
 
 pub fn is_running(slot: Slot, time: Int) -> Bool {
@@ -36,4 +37,42 @@ pub fn slowest_reading(steps: [Slot]) -> Int {
   }
 
   slowest
+}
+
+// Tries every offset for every job.
+pub fn has_table(plan: Plan) -> Bool { can_finish(plan, []) }
+
+fn can_finish(plan: Plan, slots: [Slot]) -> Bool {
+  job = plan.jobs.get(slots.size) else return true
+  for offset in 0..job.period {
+    longer = slots + [Slot { offset, period: job.period, duration: job.duration }]
+    if last_slot_is_valid(plan, longer) and can_finish(plan, longer) { return true }
+  }
+
+  false
+}
+
+pub fn is_table(plan: Plan, slots: [Slot]) -> Bool {
+  slots.size == plan.jobs.size
+    and every count in 1..=slots.size { last_slot_is_valid(plan, slots[..count]) }
+}
+
+fn last_slot_is_valid(plan: Plan, slots: [Slot]) -> Bool {
+  last = slots.size - 1
+  (job, slot) = (plan.jobs[last], slots[last])
+  if slot.period != job.period or slot.duration != job.duration { return false }
+  if slot.duration > slot.period or job.fixed is some(fixed) and fixed != slot.offset {
+    return false
+  }
+
+  for earlier in 0..last {
+    if plan.jobs[earlier].resource == job.resource and collide(slots[earlier], slot) {
+      return false
+    }
+  }
+
+  plan.chains.all(
+    chain => chain.steps.max() != last
+      or slowest_reading(chain.steps.map(step => slots[step])) <= chain.deadline
+  )
 }

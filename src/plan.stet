@@ -37,3 +37,24 @@ pub fn Plan.cycle_of(self, jobs: [Size]) -> Length {
 
   cycle
 }
+
+// The positions of the chains that pass through each job.
+pub fn Plan.chains_by_job(self) -> List<List<Size>> {
+  var found = List.filled(@jobs.size, List<Size>())
+  for index, chain in @chains {
+    for step in chain.steps { _ = found[step].push_unique(index) }
+  }
+
+  found
+}
+
+// A plan of just these jobs, in this order, with the chains that need no others.
+pub fn Plan.only(self, jobs: [Size]) -> Plan {
+  var position = Map<Size, Size>()
+  for index, job in jobs { position[job] = index }
+
+  chains = @chains
+    .filter(chain => chain.steps.all(step => position.has(step)))
+    .map(chain => Chain { ..chain, steps: chain.steps.filter_map(step => position.get(step)) })
+  Plan { resources: @resources, jobs: jobs.map(job => @jobs[job]), chains }
+}
