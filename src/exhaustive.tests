@@ -5,14 +5,14 @@ import ./samples
 
 fn search_in_order(plan: Plan, steps: Int) -> Finding {
   var budget = Budget { left: steps }
-  search(plan, List.filled_by(plan.jobs.size, job => Size(job)), edit budget)
+  search(plan, plan.all_jobs(), edit budget)
 }
 
 test "agrees with trying every table, in any order" {
   var rng = random.new(each(0..10)), tables = 0, conflicts = 0
   for _ in 0..500 {
     plan = samples.tiny_plan(edit rng)
-    var order = List.filled_by(plan.jobs.size, job => Size(job))
+    var order = plan.all_jobs()
     var budget = Budget { left: 1_000_000 }
     rng.shuffle(edit order)
     match search(plan, order, edit budget) {

@@ -27,6 +27,14 @@ pub fn Job.slot(self, offset: Offset) -> Slot {
   Slot { offset, period: @period, duration: @duration }
 }
 
+pub fn Plan.all_jobs(self) -> List<Size> { List.filled_by(@jobs.size, job => Size(job)) }
+
+pub fn Plan.jobs_on(self, resource: Size) -> List<Size> {
+  @all_jobs().filter(job => @jobs[job].resource == resource)
+}
+
+pub fn Plan.cycle(self) -> Length { @cycle_of(@all_jobs()) }
+
 // The time after which these jobs all repeat.
 pub fn Plan.cycle_of(self, jobs: [Size]) -> Length {
   var cycle: Length = 1

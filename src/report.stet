@@ -1,0 +1,88 @@
+// The text that the engineer reads. Numbers have no separators, which differ between countries.
+import unicode
+import ./plan { Chain, Plan, network }
+import ./solve { Answer }
+import ./timetable { Timetable }
+
+pub fn describe(answer: Answer) -> Text {
+  match answer {
+    :table(table) => describe_table(table)
+    :conflict(part) => "No table exists. These don't fit together:\n\n" + indent(as_lines(part))
+    :undecided => "No table was found, but one may exist. A higher --effort searches for longer.\n"
+    :too_many_readings(chain, readings) =>
+      "No table was tried. Chain {chain} has {readings} readings to check before it repeats.\n"
+        + "Choose periods that divide each other, or a higher --effort.\n"
+  }
+}
+
+fn describe_table(table: Timetable) -> Text {
+  var text = "The cycle is {table.plan.cycle()} us long. All times are in microseconds.\n"
+  for resource in 1..table.plan.resources.size { text += "\n" + describe_resource(table, resource) }
+  text += "\n" + describe_resource(table, network)
+  if not table.plan.chains.is_empty() { text += "\n" + describe_chains(table) }
+  text
+}
+
+fn describe_resource(table: Timetable, resource: Size) -> Text {
+  title = if resource == network {
+    "Network"
+  } else {
+    "Controller {table.plan.resources[resource]}"
+  }
+
+  jobs = table.plan.jobs_on(resource).sorted_by(job => table.slots[job].offset)
+  if jobs.is_empty() { return "{title}, unused\n" }
+
+  var rows: List<List<Text>> = [
+    ["offset", "duration", "period", table.plan.jobs[jobs[0]].kind.name],
+  ]
+  for job in jobs {
+    slot = table.slots[job]
+    rows.push(["{slot.offset}", "{slot.duration}", "{slot.period}", table.plan.jobs[job].name])
+  }
+
+  "{title}, {percent_busy(table.plan, resource)}% busy\n"
+    + indent(unicode.format_table(rows, [:right, :right, :right]))
+}
+
+// This rounds up, so that it never promises more free time than there is.
+fn percent_busy(plan: Plan, resource: Size) -> Int {
+  cycle = plan.cycle()
+  busy = plan.jobs_on(resource).sum(job => cycle / plan.jobs[job].period * plan.jobs[job].duration)
+  (100 * busy).ceil_div(cycle)
+}
+
+fn describe_chains(table: Timetable) -> Text {
+  var rows: List<List<Text>> = [["worst delay", "deadline", "margin", "chain"]]
+  for index, chain in table.plan.chains {
+    delay = table.delays[index]
+    rows.push(["{delay}", "{chain.deadline}", "{chain.deadline - delay}", chain.name])
+  }
+
+  "Chains\n" + indent(unicode.format_table(rows, [:right, :right, :right]))
+}
+
+// Writes a part of a plan in the plan's own format, so that it can be tried by itself.
+fn as_lines(part: Plan) -> Text {
+  var text = ""
+  for resource, name in part.resources {
+    if resource != network and not part.jobs_on(resource).is_empty() {
+      text += "controller {name}\n"
+    }
+  }
+
+  for job in part.jobs {
+    place = if job.kind == :task { " on {part.resources[job.resource]}" } else { "" }
+    fixed = if job.fixed is some(offset) { " at {offset}us" } else { "" }
+    text += "{job.kind.name} {job.name}{place} every {job.period}us takes {job.duration}us{fixed}\n"
+  }
+
+  for chain in part.chains {
+    path = chain.steps.map(step => part.jobs[step].name).join(" -> ")
+    text += "chain {chain.name} within {chain.deadline}us: {path}\n"
+  }
+
+  text
+}
+
+fn indent(text: Str) -> Text { text.lines().map(line => "  {line}\n").join("") }

@@ -1,0 +1,38 @@
+// Turns a plan into an answer.
+import ./budget { Budget }
+import ./exhaustive
+import ./plan { Chain, Plan }
+import ./timetable { Timetable }
+
+// Each unit is roughly a second's work.
+pub type Effort = Int where 1 <= it <= 1_000_000
+
+const steps_per_effort = 100_000_000
+
+pub type Answer =
+  | table(Timetable)
+  | conflict(Plan)
+  | undecided
+  | too_many_readings(chain: Text, readings: Int)
+
+pub fn solve(plan: Plan, effort: Effort) -> Answer {
+  var budget = Budget { left: effort * steps_per_effort }
+  for chain in plan.chains {
+    readings = reading_count(plan, chain)
+    if readings > budget.left / chain.steps.size { return :too_many_readings(chain.name, readings) }
+  }
+
+  order = plan.all_jobs()
+  match exhaustive.search(plan, order, edit budget) {
+    :fits(offsets) => :table(timetable.check(plan, offsets) catch flaw {
+      panic("the search made a bad table: {flaw}")
+    })
+    :impossible(part) => :conflict(part)
+    :unknown => :undecided
+  }
+}
+
+// How many readings the final check has to follow before the chain's timing repeats.
+fn reading_count(plan: Plan, chain: Chain) -> Int {
+  plan.cycle_of(chain.steps) / plan.jobs[chain.steps[0]].period
+}
