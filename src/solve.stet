@@ -1,5 +1,6 @@
 // Turns a plan into an answer.
 import ./budget { Budget }
+import ./crowding
 import ./exhaustive
 import ./plan { Chain, Plan }
 import ./timetable { Timetable }
@@ -16,6 +17,8 @@ pub type Answer =
   | too_many_readings(chain: Text, readings: Int)
 
 pub fn solve(plan: Plan, effort: Effort) -> Answer {
+  if crowding.find(plan) is some(crowded) { return :conflict(plan.only(crowded.jobs)) }
+
   var budget = Budget { left: effort * steps_per_effort }
   for chain in plan.chains {
     readings = reading_count(plan, chain)

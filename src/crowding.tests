@@ -1,0 +1,53 @@
+import random
+import ./model
+import ./parse { parse }
+
+// Each pair is a period and a duration.
+fn messages(times: [(Int, Int)]) -> Plan {
+  var text = ""
+  for index, (period, duration) in times {
+    text += "message m{index} every {period}us takes {duration}us\n"
+  }
+
+  parse(text)
+}
+
+test "a job can't be longer than its period" {
+  expect find(messages([(10, 10)])) is none
+  expect find(messages([(10, 11)])) == Crowding { jobs: [0], window: 10, needed: 11 }
+}
+
+test "two light jobs can clash because of their periods" {
+  expect find(messages([(2000, 500), (5000, 500)])) is none
+  expect find(messages([(2000, 500), (5000, 501)]))
+    == Crowding { jobs: [0, 1], window: 1000, needed: 1001 }
+}
+
+test "a slow job has to fit between the fast ones" {
+  expect find(messages([(1000, 300), (1000, 300), (50_000, 400), (50_000, 9)])) is none
+  expect find(messages([(1000, 300), (1000, 300), (50_000, 401), (50_000, 9)]))
+    == Crowding { jobs: [0, 1, 2], window: 1000, needed: 1001 }
+}
+
+test "a resource can be full, but no more" {
+  expect find(messages([(4, 2), (8, 2), (8, 1), (8, 1)])) is none
+  expect find(messages([(4, 2), (8, 2), (8, 2), (8, 1)]))
+    == Crowding { jobs: [0, 1, 2, 3], window: 8, needed: 9 }
+}
+
+test "a crowded group never has a table" {
+  var rng = random.new(3), groups = 0
+  for _ in 0..3000 {
+    plan = messages(
+      List.filled_by(
+        rng.between(3, 5),
+        _ => ([4, 6, 8, 12, 18][rng.below(5)], [1, 1, 1, 2, 3][rng.below(5)]),
+      )
+    )
+    crowding = find(plan) else continue
+    expect not model.has_table(plan.only(crowding.jobs))
+    if crowding.jobs.size > 2 { groups += 1 }
+  }
+
+  expect groups > 100
+}
