@@ -8,6 +8,9 @@ import ./plan { Plan }
 import ./push { Push, Route, to_clear }
 import ./timing { Length, Offset }
 
+// A choice allocates several lists, so it takes about as long as this many comparisons.
+const steps_per_choice = 60
+
 pub type Finding =
   | fits(List<Offset>)
   | impossible(Plan)  // A part of the plan that has no table.
@@ -30,6 +33,7 @@ pub fn search(plan: Plan, order: [Size], edit budget: Budget) -> Finding {
       return :fits(offsets)
     }
 
+    budget.spend(steps_per_choice)
     state.choices.push(choice)
     while state.try_option(edit budget) is some(blame) {
       if not state.back_up(blame, edit budget) { return :impossible(state.culprits()) }

@@ -1,6 +1,8 @@
 // Random plans for the tests.
 import random
-import ./plan { Chain, Job, Plan }
+import ./delay
+import ./plan { Chain, Job, Plan, network }
+import ./timing { Slot }
 
 // A plan that's small enough to try every table. About half of them have one.
 pub fn tiny_plan(edit rng: random.Rng) -> Plan {
@@ -26,4 +28,50 @@ pub fn tiny_plan(edit rng: random.Rng) -> Plan {
   }
 
   plan
+}
+
+// A busy machine that's known to have a table, because it's made from one. Its deadlines are a
+// tenth longer than that table's delays.
+pub fn planted_plan(edit rng: random.Rng, controllers: Int, chains: Int) -> Plan {
+  periods = [1000, 2000, 5000, 10_000, 20_000]
+  var plan = Plan {}, slots = List<Slot>()
+  for index in 0..controllers { plan.resources.push("controller{index}") }
+
+  for index in 0..chains {
+    var period = periods[rng.below(5)], time = rng.below(period), steps = List<Size>()
+    for position in 0..5 {
+      resource = if position % 2 == 1 { network } else { rng.between(1, controllers) }
+      if rng.below(8) == 0 { period = periods[rng.below(5)] }
+      duration = if resource == network { rng.between(10, 50) } else { rng.between(40, 200) }
+      job = Job {
+        name: "job{plan.jobs.size}",
+        kind: if resource == network { :message } else { :task },
+        resource,
+        period,
+        duration,
+      }
+
+      slot = free_slot(plan, slots, job, time) else break
+      time = slot.offset + duration
+      steps.push(plan.jobs.size)
+      plan.jobs.push(job)
+      slots.push(slot)
+    }
+
+    if steps.size < 5 { continue }
+    worst = delay.worst_delay(steps.map(step => slots[step]), plan.cycle())
+    plan.chains.push(Chain { name: "chain{index}", deadline: worst + worst / 10, steps })
+  }
+
+  plan
+}
+
+fn free_slot(plan: Plan, slots: [Slot], job: Job, from: Int) -> Slot? {
+  taken = plan.jobs_on(job.resource).map(other => slots[other])
+  for time in from..from + job.period by 5 {
+    slot = job.slot(time % job.period)
+    if taken.all(other => timing.are_apart(other, slot)) { return slot }
+  }
+
+  none
 }

@@ -1,14 +1,13 @@
 // Turns a plan into an answer.
 import ./budget { Budget }
-import ./crowding
-import ./exhaustive
 import ./plan { Chain, Plan }
+import ./search
 import ./timetable { Timetable }
 
 // Each unit is roughly a second's work.
 pub type Effort = Int where 1 <= it <= 1_000_000
 
-const steps_per_effort = 100_000_000
+const steps_per_effort = 200_000_000
 
 pub type Answer =
   | table(Timetable)
@@ -17,16 +16,14 @@ pub type Answer =
   | too_many_readings(chain: Text, readings: Int)
 
 pub fn solve(plan: Plan, effort: Effort) -> Answer {
-  if crowding.find(plan) is some(crowded) { return :conflict(plan.only(crowded.jobs)) }
-
   var budget = Budget { left: effort * steps_per_effort }
   for chain in plan.chains {
     readings = reading_count(plan, chain)
     if readings > budget.left / chain.steps.size { return :too_many_readings(chain.name, readings) }
+    budget.spend(readings * chain.steps.size)
   }
 
-  order = plan.all_jobs()
-  match exhaustive.search(plan, order, edit budget) {
+  match search.decide(plan, edit budget) {
     :fits(offsets) => :table(timetable.check(plan, offsets) catch flaw {
       panic("the search made a bad table: {flaw}")
     })

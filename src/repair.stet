@@ -1,0 +1,177 @@
+// A quick search that finds most tables, but can't show that there is none.
+//
+// It places one job at a time, at the first offset that breaks no rule. If there's no such offset,
+// it picks the cheapest, and sends the jobs in the way back to wait. Whatever has caused trouble
+// costs more to disturb the next time, so the hard parts of a plan end up being placed first.
+import random
+import ./budget { Budget }
+import ./plan { Plan }
+import ./push { Route, to_clear }
+import ./timing { Length, Offset }
+
+pub type Repair {
+  plan: Plan,
+  routes: List<Route>,
+  chains_of: List<List<Size>>,
+  jobs_on: List<List<Size>>,
+  offsets: List<Offset?>,
+  waiting: List<Size>,  // The last one is placed next.
+  job_trouble: List<Int>,
+  chain_trouble: List<Int>,
+  rng: random.Rng,
+}
+
+pub fn Repair.new(plan: Plan) -> Repair {
+  Repair {
+    plan,
+    routes: plan.chains.map(chain => Route(plan, chain)),
+    chains_of: plan.chains_by_job(),
+    jobs_on: List.filled_by(plan.resources.size, resource => plan.jobs_on(resource)),
+    offsets: List.filled(plan.jobs.size, none),
+    waiting: first_order(plan).reversed(),
+    job_trouble: List.filled(plan.jobs.size, 1),
+    chain_trouble: List.filled(plan.chains.size, 1),
+    rng: random.new(1),
+  }
+}
+
+// Fixed jobs come first, then chains with the tightest deadlines, then fast and long jobs.
+fn first_order(plan: Plan) -> List<Size> {
+  var order = Set.of(plan.all_jobs().filter(job => plan.jobs[job].fixed is not none))
+  for chain in plan.chains.sorted_by(chain => chain.deadline) { order.extend(chain.steps) }
+  order.extend(plan.all_jobs().sorted_by(job => (plan.jobs[job].period, -plan.jobs[job].duration)))
+  order.keys()
+}
+
+// Returns the offsets once every job has one. If the budget runs out, a later call carries on.
+pub fn Repair.run(edit self, edit budget: Budget) -> List<Offset>? {
+  while not budget.is_spent() and @waiting.pop() is some(job) { @place(job, edit budget) }
+  if @waiting.is_empty() { @offsets.filter_map(offset => offset) } else { none }
+}
+
+// All of the jobs, with the ones that were hardest to place first.
+pub fn Repair.hardest_first(self) -> List<Size> {
+  first_order(@plan)
+    .sorted_by(job => -@job_trouble[job] - @chains_of[job].sum(chain => @chain_trouble[chain] - 1))
+}
+
+// A placed job on the same resource as the one that's being placed.
+type Neighbor { job: Size, offset: Offset, duration: Length, beat: Length, cost: Int }
+
+fn Repair.neighbors_of(self, index: Size) -> List<Neighbor> {
+  job = @plan.jobs[index]
+  @jobs_on[job.resource].filter_map(other => Neighbor {
+    job: other,
+    offset: try @offsets[other],
+    duration: @plan.jobs[other].duration,
+    beat: job.period.gcd(@plan.jobs[other].period),
+    cost: @job_trouble[other],
+  })
+}
+
+fn Repair.place(edit self, index: Size, edit budget: Budget) {
+  job = @plan.jobs[index]
+  neighbors = @neighbors_of(index)
+  budget.spend(20 + 4 * neighbors.size)
+  offset =
+    job.fixed else @cheapest_offset(index, neighbors, @first_try(index, neighbors), edit budget)
+  @offsets[index] = offset
+
+  waiting_before = @waiting.size
+  for other in neighbors {
+    if to_clear(offset - other.offset, job.duration, other.duration, other.beat) > 0 {
+      @send_back(other.job)
+    }
+  }
+
+  for chain in copy @chains_of[index] { @clear_chain(chain, index, edit budget) }
+  if @waiting.size > waiting_before { @job_trouble[index] += 1 }
+}
+
+fn Repair.send_back(edit self, job: Size) {
+  if @offsets[job].take() is not none { @waiting.push(job) }
+}
+
+// If the chain is late, sends its other steps back, to be placed again in the chain's order.
+fn Repair.clear_chain(edit self, chain: Size, keep: Size, edit budget: Budget) {
+  if not @is_late(chain, edit budget) { return }
+
+  @chain_trouble[chain] += 1
+  for step in @plan.chains[chain].steps.reversed() {
+    if step != keep { @send_back(step) }
+  }
+
+  if @is_late(chain, edit budget) { @send_back(keep) }
+}
+
+fn Repair.is_late(self, chain: Size, edit budget: Budget) -> Bool {
+  not @routes[chain].pushes(job => @offsets[job], edit budget).is_empty()
+}
+
+// Where to start looking: as its input becomes ready, or else packed against the other jobs.
+fn Repair.first_try(edit self, index: Size, neighbors: [Neighbor]) -> Int {
+  for chain in @chains_of[index] {
+    steps = @plan.chains[chain].steps
+    position = steps.find(index) else panic("chains_of lists the job's chains")
+    if position > 0 and @offsets[steps[position - 1]] is some(offset) {
+      return offset + @plan.jobs[steps[position - 1]].duration
+    }
+  }
+
+  if @job_trouble[index] == 1 { return 0 }
+
+  period = @plan.jobs[index].period
+  other = @rng.choice(neighbors) else return @rng.below(period)
+  other.offset + other.duration + other.beat * @rng.below(period / other.beat)
+}
+
+// Goes once around the period, and stops only where some rule is no longer broken. A very long
+// period is only looked at in part, and the next try starts somewhere else.
+fn Repair.cheapest_offset(
+  self,
+  index: Size,
+  neighbors: [Neighbor],
+  start: Int,
+  edit budget: Budget,
+) -> Offset {
+  job = @plan.jobs[index]
+  var best = start, best_cost = Int.max_value(), time = start, next = 0
+  for _ in 0..100 + 20 * neighbors.size {
+    var cost = 0, step = job.period
+    for _ in 0..neighbors.size {
+      if cost >= best_cost { break }
+
+      budget.spend(1)
+      other = neighbors[next]
+      next = if next + 1 == neighbors.size { 0 } else { next + 1 }
+      by = to_clear(time - other.offset, job.duration, other.duration, other.beat)
+      if by > 0 {
+        cost += other.cost
+        step = min(step, by)
+      }
+    }
+
+    for chain in @chains_of[index] {
+      if cost >= best_cost { break }
+
+      pushes = @routes[chain].pushes(
+        each => if each == index { time } else { @offsets[each] },
+        edit budget,
+      )
+      if not pushes.is_empty() { cost += @chain_trouble[chain] }
+      for push in pushes {
+        if push.job == index and push.past != index { step = min(step, push.by) }
+      }
+    }
+
+    if cost < best_cost {
+      best = time
+      best_cost = cost
+    }
+
+    time += step
+    if cost == 0 or time >= start + job.period or budget.is_spent() { break }
+  }
+
+  best % job.period
+}

@@ -1,0 +1,46 @@
+import random
+import ./model
+import ./plan { Chain, Job }
+import ./samples
+import ./timetable
+
+fn decide_within(plan: Plan, steps: Int) -> Finding {
+  var budget = Budget { left: steps }
+  decide(plan, edit budget)
+}
+
+test "agrees with trying every table" {
+  var rng = random.new(each(10..20))
+  for _ in 0..300 {
+    plan = samples.tiny_plan(edit rng)
+    match decide_within(plan, 10_000_000) {
+      :fits(offsets) =>
+        expect model.is_table(plan, plan.all_jobs().map(job => plan.jobs[job].slot(offsets[job])))
+      :impossible(part) => expect not model.has_table(plan) and not model.has_table(part)
+      :unknown => expect false
+    }
+  }
+}
+
+test "finds a table for a busy machine that's known to have one" {
+  var rng = random.new(each(0..10))
+  plan = samples.planted_plan(edit rng, controllers: 8, chains: 50)
+  expect plan.jobs.size > 150 and plan.chains.size > 25
+  expect decide_within(plan, 100_000_000) is :fits(offsets)
+    and timetable.check(plan, offsets).plan == plan
+}
+
+test "finds a small conflict in a large plan" {
+  var rng = random.new(each(0..5))
+  var plan = samples.planted_plan(edit rng, controllers: 8, chains: 50)
+
+  // Two messages can't both be sent the moment that one task ends.
+  first = plan.jobs.size
+  for resource in [1, 0, 0, 2, 3] {
+    plan.jobs.push(Job { ..plan.jobs[0], name: "added", resource, period: 20_000, duration: 10 })
+  }
+
+  plan.chains.push(Chain { name: "left", deadline: 39, steps: [first, first + 1, first + 3] })
+  plan.chains.push(Chain { name: "right", deadline: 39, steps: [first, first + 2, first + 4] })
+  expect decide_within(plan, 100_000_000) is :impossible(part) and part.jobs.size < 20
+}
