@@ -64,8 +64,34 @@ test "prints what doesn't fit together" with scenarios {
           task move_jaw on sealer every 2000us takes 301us
           chain cut within 1450us: read_mark -> mark -> move_jaw
 
+        With no other change, chain cut would need a deadline of at least 1451 us.
+        The rest of the plan may have other conflicts.
+
         """,
     }
+  })
+}
+
+test "says why tasks are too crowded" with scenarios {
+  with_tool(() => {
+    expect run_command("-", input: small_plan + "task heat on sealer every 5ms takes 700us")
+      == CommandResult {
+        exit_code: 1,
+        stdout: """
+          No table exists. These don't fit together:
+
+            controller sealer
+            task move_jaw on sealer every 2000us takes 301us
+            task heat on sealer every 5000us takes 700us
+
+          With these periods they have to share 1000 us, but they need 1001 us.
+          The rest of the plan may have other conflicts.
+
+          """,
+      }
+
+    expect run_command("-", input: "message m every 1ms takes 2ms").stdout
+      .contains("m takes longer than its period")
   })
 }
 

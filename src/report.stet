@@ -1,5 +1,6 @@
 // The text that the engineer reads. Numbers have no separators, which differ between countries.
 import unicode
+import ./conflict { Conflict, Reason }
 import ./plan { Chain, Plan, network }
 import ./solve { Answer }
 import ./timetable { Timetable }
@@ -7,7 +8,7 @@ import ./timetable { Timetable }
 pub fn describe(answer: Answer) -> Text {
   match answer {
     :table(table) => describe_table(table)
-    :conflict(part) => "No table exists. These don't fit together:\n\n" + indent(as_lines(part))
+    :conflict(conflict) => describe_conflict(conflict)
     :undecided => "No table was found, but one may exist. A higher --effort searches for longer.\n"
     :too_many_readings(chain, readings) =>
       "No table was tried. Chain {chain} has {readings} readings to check before it repeats.\n"
@@ -60,6 +61,33 @@ fn describe_chains(table: Timetable) -> Text {
   }
 
   "Chains\n" + indent(unicode.format_table(rows, [:right, :right, :right]))
+}
+
+fn describe_conflict(conflict: Conflict) -> Text {
+  var text = "No table exists. These don't fit together:\n\n{indent(as_lines(conflict.part))}\n"
+  text += describe_reason(conflict.reason, conflict.part)
+  if not conflict.is_minimal {
+    text += "Some of them may play no part. A higher --effort may shorten the list.\n"
+  }
+
+  text + "The rest of the plan may have other conflicts.\n"
+}
+
+fn describe_reason(reason: Reason, part: Plan) -> Text {
+  match reason {
+    :crowded(crowding) if crowding.jobs.size == 1 =>
+      "{part.jobs[crowding.jobs[0]].name} takes longer than its period.\n"
+    :crowded(crowding) => "With these periods they have to share {crowding.window} us, but they need {crowding.needed} us.\n"
+    :deadlines(needed) => {
+      var text = ""
+      for index, chain in part.chains {
+        text += "With no other change, chain {chain.name} would need a deadline of at least {needed[index]} us.\n"
+      }
+
+      text
+    }
+    :no_offsets => "Every choice of offsets makes two of them overlap.\n"
+  }
 }
 
 // Writes a part of a plan in the plan's own format, so that it can be tried by itself.

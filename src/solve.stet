@@ -1,5 +1,6 @@
 // Turns a plan into an answer.
 import ./budget { Budget }
+import ./conflict { Conflict }
 import ./plan { Chain, Plan }
 import ./search
 import ./timetable { Timetable }
@@ -11,7 +12,7 @@ const steps_per_effort = 200_000_000
 
 pub type Answer =
   | table(Timetable)
-  | conflict(Plan)
+  | conflict(Conflict)
   | undecided
   | too_many_readings(chain: Text, readings: Int)
 
@@ -23,11 +24,13 @@ pub fn solve(plan: Plan, effort: Effort) -> Answer {
     budget.spend(readings * chain.steps.size)
   }
 
+  // Once the answer is known, making it more useful gets a smaller budget of its own.
+  var polish = Budget { left: effort * steps_per_effort / 4 }
   match search.decide(plan, edit budget) {
     :fits(offsets) => :table(timetable.check(plan, offsets) catch flaw {
       panic("the search made a bad table: {flaw}")
     })
-    :impossible(part) => :conflict(part)
+    :impossible(part) => :conflict(conflict.explain(plan, part, edit polish))
     :unknown => :undecided
   }
 }
