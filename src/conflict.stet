@@ -29,7 +29,7 @@ pub fn explain(plan: Plan, found: Plan, edit budget: Budget) -> Conflict {
     ) {
       :impossible(smaller) => part = in_order_of(plan, smaller)
       :fits(_) => {}
-      :unknown => is_minimal = false
+      :unknown(_) => is_minimal = false
     }
   }
 
@@ -91,8 +91,8 @@ fn least_deadline(part: Plan, chain: Size, edit budget: Budget) -> Int {
   while enough - too_short > 1 {
     middle = (too_short + enough) / 2
     trial.chains[chain].deadline = middle
-    finding = budget.lend(budget.left / 4, (edit share) => search.decide(trial, edit share))
-    if finding is :impossible(_) { too_short = middle } else { enough = middle }
+    verdict = budget.lend(budget.left / 4, (edit share) => search.decide(trial, edit share))
+    if verdict is :impossible(_) { too_short = middle } else { enough = middle }
   }
 
   too_short + 1

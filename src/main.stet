@@ -23,9 +23,9 @@ data Options {
 Options is cli.Cli { plan as "PLAN", effort as "--effort N" }
 
 table exit_code(answer: Answer) -> u8 {
-  :table(_)                              => 0
-  :conflict(_)                           => 1
-  :undecided or :too_many_readings(_, _) => 3
+  :table(_)                                 => 0
+  :conflict(_)                              => 1
+  :undecided(_) or :too_many_readings(_, _) => 3
 }
 
 // Prints the message on standard error, and returns the exit code.

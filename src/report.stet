@@ -9,7 +9,10 @@ pub fn describe(answer: Answer) -> Text {
   match answer {
     :table(table) => describe_table(table)
     :conflict(conflict) => describe_conflict(conflict)
-    :undecided => "No table was found, but one may exist. A higher --effort searches for longer.\n"
+    :undecided(hardest) =>
+      "No table was found, but one may exist. These were the hardest to place:\n\n"
+        + indent(as_lines(hardest))
+        + "\nA higher --effort searches for longer.\n"
     :too_many_readings(chain, readings) =>
       "No table was tried. Chain {chain} has {readings} readings to check before it repeats.\n"
         + "Choose periods that divide each other, or a higher --effort.\n"

@@ -1,13 +1,19 @@
 // Decides whether a plan has a table, by the quickest means that works.
 import ./budget { Budget }
 import ./crowding
-import ./exhaustive { Finding }
+import ./exhaustive
 import ./plan { Plan }
 import ./repair { Repair }
+import ./timing { Offset }
+
+pub type Verdict =
+  | fits(List<Offset>)
+  | impossible(Plan)  // A part of the plan that has no table.
+  | unknown(hardest_first: List<Size>)
 
 // The two searches take turns that grow longer. The quick one shows where the trouble is, and the
 // exhaustive one starts there.
-pub fn decide(plan: Plan, edit budget: Budget) -> Finding {
+pub fn decide(plan: Plan, edit budget: Budget) -> Verdict {
   budget.spend(plan.jobs.size * plan.jobs.size)
   if crowding.find(plan) is some(crowded) { return :impossible(plan.only(crowded.jobs)) }
 
@@ -18,10 +24,12 @@ pub fn decide(plan: Plan, edit budget: Budget) -> Finding {
     }
 
     order = quick.hardest_first()
-    finding = budget.lend(turn / 4, (edit part) => exhaustive.search(plan, order, edit part))
-    if finding is not :unknown { return finding }
-    turn += turn / 2
+    match budget.lend(turn / 4, (edit part) => exhaustive.search(plan, order, edit part)) {
+      :fits(offsets) => return :fits(offsets)
+      :impossible(part) => return :impossible(part)
+      :unknown => turn += turn / 2
+    }
   }
 
-  :unknown
+  :unknown(quick.hardest_first())
 }

@@ -4,7 +4,7 @@ import ./plan { Chain, Job }
 import ./samples
 import ./timetable
 
-fn decide_within(plan: Plan, steps: Int) -> Finding {
+fn decide_within(plan: Plan, steps: Int) -> Verdict {
   var budget = Budget { left: steps }
   decide(plan, edit budget)
 }
@@ -17,7 +17,7 @@ test "agrees with trying every table" {
       :fits(offsets) =>
         expect model.is_table(plan, plan.all_jobs().map(job => plan.jobs[job].slot(offsets[job])))
       :impossible(part) => expect not model.has_table(plan) and not model.has_table(part)
-      :unknown => expect false
+      :unknown(_) => expect false
     }
   }
 }

@@ -9,11 +9,12 @@ import ./timetable { Timetable }
 pub type Effort = Int where 1 <= it <= 1_000_000
 
 const steps_per_effort = 200_000_000
+const suspects_shown = 10
 
 pub type Answer =
   | table(Timetable)
   | conflict(Conflict)
-  | undecided
+  | undecided(hardest: Plan)
   | too_many_readings(chain: Text, readings: Int)
 
 pub fn solve(plan: Plan, effort: Effort) -> Answer {
@@ -31,7 +32,8 @@ pub fn solve(plan: Plan, effort: Effort) -> Answer {
       panic("the search made a bad table: {flaw}")
     })
     :impossible(part) => :conflict(conflict.explain(plan, part, edit polish))
-    :unknown => :undecided
+    :unknown(hardest_first) =>
+      :undecided(plan.only(hardest_first.first_items(suspects_shown).sorted()))
   }
 }
 
