@@ -18,7 +18,7 @@ pub fn find(plan: Plan) -> Crowding? {
   for resource in 0..plan.resources.size {
     jobs = plan.jobs_on(resource)
     if crowded_pair(plan, jobs) is some(pair) { return pair }
-    for window in windows(plan, jobs) {
+    for window in windows(plan.periods_on(resource)) {
       if crowded_group(plan, jobs, window) is some(group) { return group }
     }
   }
@@ -39,8 +39,7 @@ fn crowded_pair(plan: Plan, jobs: [Size]) -> Crowding? {
 }
 
 // The lengths that are worth trying, shortest first. The last is the resource's whole cycle.
-fn windows(plan: Plan, jobs: [Size]) -> List<Length> {
-  periods = Set.of(jobs.map(job => plan.jobs[job].period)).keys().sorted()
+fn windows(periods: [Length]) -> List<Length> {
   var found = Set<Length>(), cycle: Length = 1
   for position, period in periods {
     for shorter in periods[..position + 1] { found.add(period.gcd(shorter)) }

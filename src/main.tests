@@ -28,18 +28,21 @@ test "prints the table and each chain's worst delay" with scenarios {
         The cycle is 2000 us long. All times are in microseconds.
 
         Controller infeed, 10% busy
-          offset  duration  period  task
+          offset  duration  period  name
+               0       900    1000  (spare)
              900       100    1000  read_mark
 
         Controller sealer, 16% busy
-          offset  duration  period  task
+          offset  duration  period  name
               50       301    2000  move_jaw
+             351      1699    2000  (spare)
 
         Controller idle, unused
 
         Network, 5% busy
-          offset  duration  period  message
+          offset  duration  period  name
                0        50    1000  mark
+              50       950    1000  (spare)
 
         Chains
           worst delay  deadline  margin  chain

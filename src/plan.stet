@@ -4,7 +4,8 @@ import ./timing { Length, Offset, Slot }
 // A resource does one thing at a time. The first is the network, and the rest are controllers.
 pub const network = 0
 
-pub type Kind = task | message
+// A spare job is room that the program has set aside.
+pub type Kind = task | message | spare
 
 pub data Job {
   name: Text,
@@ -31,6 +32,20 @@ pub fn Plan.all_jobs(self) -> List<Size> { List.filled_by(@jobs.size, job => Siz
 
 pub fn Plan.jobs_on(self, resource: Size) -> List<Size> {
   @all_jobs().filter(job => @jobs[job].resource == resource)
+}
+
+// The different periods on a resource, shortest first.
+pub fn Plan.periods_on(self, resource: Size) -> List<Length> {
+  Set.of(@jobs_on(resource).map(job => @jobs[job].period)).keys().sorted()
+}
+
+// How long a resource works in one cycle. Spare slots don't count.
+pub fn Plan.busy_time(self, resource: Size, cycle: Length) -> Int {
+  @jobs.sum(job => if job.resource == resource and job.kind != :spare {
+    cycle / job.period * job.duration
+  } else {
+    0
+  })
 }
 
 pub fn Plan.cycle(self) -> Length { @cycle_of(@all_jobs()) }

@@ -5,7 +5,7 @@
 // costs more to disturb the next time, so the hard parts of a plan end up being placed first.
 import random
 import ./budget { Budget }
-import ./plan { Plan }
+import ./plan { Job, Plan }
 import ./push { Route, to_clear }
 import ./timing { Length, Offset }
 
@@ -53,6 +53,47 @@ pub fn Repair.run(edit self, edit budget: Budget) -> List<Offset>? {
 pub fn Repair.hardest_first(self) -> List<Size> {
   first_order(@plan)
     .sorted_by(job => -@job_trouble[job] - @chains_of[job].sum(chain => @chain_trouble[chain] - 1))
+}
+
+// Starts from offsets that keep every rule, to fit more into them.
+pub fn Repair.of_table(plan: Plan, offsets: [Offset]) -> Repair {
+  Repair { ..Repair(plan), offsets: offsets.map(offset => some(offset)), waiting: [] }
+}
+
+// Adds a job that's in no chain, and returns its position. It's left out until `try_duration`
+// finds it a place.
+pub fn Repair.add_unplaced(edit self, job: Job) -> Size {
+  index = @plan.jobs.size
+  @plan.jobs.push(job)
+  @chains_of.push([])
+  @jobs_on[job.resource].push(index)
+  @offsets.push(none)
+  @job_trouble.push(1)
+  index
+}
+
+// Tries to fit an added job in with this duration. If that fails, the table stays as it was.
+// The record of trouble is kept either way, which makes later attempts work far more often.
+pub fn Repair.try_duration(edit self, job: Size, duration: Length, edit budget: Budget) -> Bool {
+  require @waiting.is_empty()
+
+  budget.spend(@offsets.size / 4)
+  old_offsets = copy @offsets
+  old_duration = replace(edit @plan.jobs[job].duration, duration)
+  @offsets[job] = none
+  @waiting.push(job)
+  if @run(edit budget) is not none { return true }
+
+  @offsets = old_offsets
+  @plan.jobs[job].duration = old_duration
+  @waiting.clear()
+  false
+}
+
+// The jobs that have a place, and their offsets.
+pub fn Repair.placed(self) -> (List<Job>, List<Offset>) {
+  jobs = @plan.all_jobs().filter(job => @offsets[job] is not none).map(job => @plan.jobs[job])
+  (jobs, @offsets.filter_map(offset => offset))
 }
 
 // A placed job on the same resource as the one that's being placed.

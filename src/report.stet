@@ -37,9 +37,7 @@ fn describe_resource(table: Timetable, resource: Size) -> Text {
   jobs = table.plan.jobs_on(resource).sorted_by(job => table.slots[job].offset)
   if jobs.is_empty() { return "{title}, unused\n" }
 
-  var rows: List<List<Text>> = [
-    ["offset", "duration", "period", table.plan.jobs[jobs[0]].kind.name],
-  ]
+  var rows: List<List<Text>> = [["offset", "duration", "period", "name"]]
   for job in jobs {
     slot = table.slots[job]
     rows.push(["{slot.offset}", "{slot.duration}", "{slot.period}", table.plan.jobs[job].name])
@@ -52,8 +50,7 @@ fn describe_resource(table: Timetable, resource: Size) -> Text {
 // This rounds up, so that it never promises more free time than there is.
 fn percent_busy(plan: Plan, resource: Size) -> Int {
   cycle = plan.cycle()
-  busy = plan.jobs_on(resource).sum(job => cycle / plan.jobs[job].period * plan.jobs[job].duration)
-  (100 * busy).ceil_div(cycle)
+  (100 * plan.busy_time(resource, cycle)).ceil_div(cycle)
 }
 
 fn describe_chains(table: Timetable) -> Text {

@@ -2,8 +2,10 @@
 import ./budget { Budget }
 import ./conflict { Conflict }
 import ./plan { Chain, Plan }
+import ./room
 import ./search
 import ./timetable { Timetable }
+import ./timing { Offset }
 
 // Each unit is roughly a second's work.
 pub type Effort = Int where 1 <= it <= 1_000_000
@@ -18,6 +20,14 @@ pub type Answer =
   | too_many_readings(chain: Text, readings: Int)
 
 pub fn solve(plan: Plan, effort: Effort) -> Answer {
+  // A table is for the plan that was asked for. Spare slots can only come after its jobs.
+  claim if result is :table(table) {
+    table.plan.resources == plan.resources
+      and table.plan.chains == plan.chains
+      and table.plan.jobs.size >= plan.jobs.size
+      and table.plan.jobs[..plan.jobs.size] == plan.jobs
+  }
+
   var budget = Budget { left: effort * steps_per_effort }
   for chain in plan.chains {
     readings = reading_count(plan, chain)
@@ -28,13 +38,17 @@ pub fn solve(plan: Plan, effort: Effort) -> Answer {
   // Once the answer is known, making it more useful gets a smaller budget of its own.
   var polish = Budget { left: effort * steps_per_effort / 4 }
   match search.decide(plan, edit budget) {
-    :fits(offsets) => :table(timetable.check(plan, offsets) catch flaw {
-      panic("the search made a bad table: {flaw}")
-    })
+    :fits(offsets) => :table(with_room(plan, offsets, edit polish))
     :impossible(part) => :conflict(conflict.explain(plan, part, edit polish))
     :unknown(hardest_first) =>
       :undecided(plan.only(hardest_first.first_items(suspects_shown).sorted()))
   }
+}
+
+fn with_room(plan: Plan, offsets: [Offset], edit budget: Budget) -> Timetable {
+  (spares, moved) = room.make(plan, offsets, edit budget)
+  roomy = Plan { ..plan, jobs: plan.jobs + spares }
+  timetable.check(roomy, moved) catch flaw { panic("the search made a bad table: {flaw}") }
 }
 
 // How many readings the final check has to follow before the chain's timing repeats.
