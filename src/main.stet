@@ -1,4 +1,4 @@
-// cycletable PLAN [--effort N]
+// cycletable PLAN [--pin] [--effort N]
 import cli
 import io
 import system
@@ -17,6 +17,7 @@ import ./solve { Answer, Effort }
 // Exits with 0 for a table, 1 if there's none, 2 for an error, and 3 if the search gave up.
 data Options {
   plan: cli.FileOrDash,
+  pin: Bool,            // print the table as a plan with every offset fixed, to add to later
   effort: Effort = 10,  // how long to search, in units of roughly a second
 }
 
@@ -39,9 +40,13 @@ fn main() -> u8 {
   if plan.jobs.is_empty() { return report_error("the plan has no tasks or messages") }
 
   answer = solve.solve(plan, options.effort)
-  io.write_stdout(report.describe(answer)) catch e {
-    return report_error("the output is incomplete: {e}")
+  output = if options.pin and answer is :table(table) {
+    report.pinned_plan(table)
+  } else {
+    report.describe(answer)
   }
+
+  io.write_stdout(output) catch e { return report_error("the output is incomplete: {e}") }
 
   exit_code(answer)
 }

@@ -53,6 +53,34 @@ test "prints the table and each chain's worst delay" with scenarios {
   })
 }
 
+test "pins a table, and a task can then be added in a spare slot" with scenarios {
+  with_tool(() => {
+    pinned = run_command("small.plan --pin").stdout
+    expect pinned == """
+      controller infeed
+      controller sealer
+      controller idle
+      task read_mark on infeed every 1000us takes 100us at 900us
+      message mark every 1000us takes 50us at 0us
+      task move_jaw on sealer every 2000us takes 301us at 50us
+      # spare on network every 1000us takes 950us at 50us
+      # spare on infeed every 1000us takes 900us at 0us
+      # spare on sealer every 2000us takes 1699us at 351us
+      chain cut within 1451us: read_mark -> mark -> move_jaw
+
+      """
+
+    added =
+      run_command("- --pin", input: pinned + "task heat on sealer every 2ms takes 1699us").stdout
+    expect added.contains("move_jaw on sealer every 2000us takes 301us at 50us")
+    expect added.contains("heat on sealer every 2000us takes 1699us at 351us")
+    expect run_command(
+      "- --pin",
+      input: pinned + "task heat on sealer every 2ms takes 1700us",
+    ).exit_code == 1
+  })
+}
+
 test "prints what doesn't fit together" with scenarios {
   with_tool(() => {
     expect run_command("-", input: small_plan.replace("1451us", "1450us")) == CommandResult {

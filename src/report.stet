@@ -77,11 +77,13 @@ fn describe_reason(reason: Reason, part: Plan) -> Text {
   match reason {
     :crowded(crowding) if crowding.jobs.size == 1 =>
       "{part.jobs[crowding.jobs[0]].name} takes longer than its period.\n"
-    :crowded(crowding) => "With these periods they have to share {crowding.window} us, but they need {crowding.needed} us.\n"
+    :crowded(crowding) => "With these periods they have to share {crowding.window} us, "
+      + "but they need {crowding.needed} us.\n"
     :deadlines(needed) => {
       var text = ""
       for index, chain in part.chains {
-        text += "With no other change, chain {chain.name} would need a deadline of at least {needed[index]} us.\n"
+        text += "With no other change, chain {chain.name} "
+          + "would need a deadline of at least {needed[index]} us.\n"
       }
 
       text
@@ -90,19 +92,32 @@ fn describe_reason(reason: Reason, part: Plan) -> Text {
   }
 }
 
-// Writes a part of a plan in the plan's own format, so that it can be tried by itself.
-fn as_lines(part: Plan) -> Text {
+// Writes the plan with every offset fixed, so that what's added to it later moves nothing.
+pub fn pinned_plan(table: Timetable) -> Text {
+  var pinned = table.plan
+  for index, slot in table.slots { pinned.jobs[index].fixed = slot.offset }
+  as_lines(pinned, with_unused: true)
+}
+
+// Writes a plan, or a part of one, in the format that `parse` reads.
+fn as_lines(part: Plan, with_unused: Bool = false) -> Text {
   var text = ""
   for resource, name in part.resources {
-    if resource != network and not part.jobs_on(resource).is_empty() {
+    if resource != network and (with_unused or not part.jobs_on(resource).is_empty()) {
       text += "controller {name}\n"
     }
   }
 
   for job in part.jobs {
-    place = if job.kind == :task { " on {part.resources[job.resource]}" } else { "" }
+    resource = part.resources[job.resource]
+    text += match job.kind {
+      :task => "task {job.name} on {resource}"
+      :message => "message {job.name}"
+      :spare => "# spare on {resource}"
+    }
+
     fixed = if job.fixed is some(offset) { " at {offset}us" } else { "" }
-    text += "{job.kind.name} {job.name}{place} every {job.period}us takes {job.duration}us{fixed}\n"
+    text += " every {job.period}us takes {job.duration}us{fixed}\n"
   }
 
   for chain in part.chains {
