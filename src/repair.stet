@@ -51,8 +51,12 @@ pub fn Repair.run(edit self, edit budget: Budget) -> List<Offset>? {
 
 // All of the jobs, with the ones that were hardest to place first.
 pub fn Repair.hardest_first(self) -> List<Size> {
-  first_order(@plan)
-    .sorted_by(job => -@job_trouble[job] - @chains_of[job].sum(chain => @chain_trouble[chain] - 1))
+  first_order(@plan).sorted_by(job => -@setbacks(job))
+}
+
+// How often the job has had to displace others, or one of its chains has been late.
+fn Repair.setbacks(self, job: Size) -> Int {
+  @job_trouble[job] - 1 + @chains_of[job].sum(chain => @chain_trouble[chain] - 1)
 }
 
 // Starts from offsets that keep every rule, to fit more into them.
@@ -116,8 +120,14 @@ fn Repair.place(edit self, index: Size, edit budget: Budget) {
   budget.spend(20 + 4 * neighbors.size)
   offset =
     job.fixed else @cheapest_offset(index, neighbors, @first_try(index, neighbors), edit budget)
-  @offsets[index] = offset
 
+  // A look that was cut short may have missed a free offset, so it disturbs nothing.
+  if budget.is_spent() {
+    @waiting.push(index)
+    return
+  }
+
+  @offsets[index] = offset
   waiting_before = @waiting.size
   for other in neighbors {
     if to_clear(offset - other.offset, job.duration, other.duration, other.beat) > 0 {
@@ -159,10 +169,13 @@ fn Repair.first_try(edit self, index: Size, neighbors: [Neighbor]) -> Int {
     }
   }
 
-  if @job_trouble[index] == 1 { return 0 }
+  if @setbacks(index) == 0 { return 0 }
 
+  // Starting at the same place again could repeat the same setback forever.
   period = @plan.jobs[index].period
-  other = @rng.choice(neighbors) else return @rng.below(period)
+  if neighbors.is_empty() or @rng.below(4) == 0 { return @rng.below(period) }
+
+  other = neighbors[@rng.below(neighbors.size)]
   other.offset + other.duration + other.beat * @rng.below(period / other.beat)
 }
 

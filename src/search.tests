@@ -23,7 +23,7 @@ test "agrees with trying every table" {
 }
 
 test "finds a table for a busy machine that's known to have one" {
-  var rng = random.new(each(0..10))
+  var rng = random.new(each(0..50))
   plan = samples.planted_plan(edit rng, controllers: 8, chains: 50)
   expect plan.jobs.size > 150 and plan.chains.size > 25
   expect decide_within(plan, 100_000_000) is :fits(offsets)
@@ -43,4 +43,9 @@ test "finds a small conflict in a large plan" {
   plan.chains.push(Chain { name: "left", deadline: 39, steps: [first, first + 1, first + 3] })
   plan.chains.push(Chain { name: "right", deadline: 39, steps: [first, first + 2, first + 4] })
   expect decide_within(plan, 100_000_000) is :impossible(part) and part.jobs.size < 20
+}
+
+test "packs thousands of like messages, though its turns end in the middle of placing one" {
+  message = Job { name: "message", kind: :message, resource: 0, period: 10_000, duration: 4 }
+  expect decide_within(Plan { jobs: List.filled(2500, message) }, 100_000_000) is :fits(_)
 }
