@@ -44,10 +44,10 @@ fn with_deadline(plan: Plan, chain: Size, deadline: Int) -> Plan {
 }
 
 const tight_gaps = """
-  message fast every 10us takes 5us
-  message a every 20us takes 3us
+  message fast every 10us takes 4us
+  message a every 20us takes 5us
   message bystander every 40us takes 1us
-  message b every 20us takes 3us
+  message b every 20us takes 4us
   message c every 20us takes 3us
   """
 

@@ -6,13 +6,16 @@
 import ./plan { Job, Plan }
 import ./timing { Length }
 
-pub data Crowding { jobs: List<Size>, window: Length, needed: Int }
+pub data Crowding { jobs: List<Size>, shortage: Shortage }
+
+pub type Shortage =
+  | period  // One job takes longer than its period.
+  | time(window: Length, needed: Int)
+  | gaps(cycle: Length, runs: Int, room_for: Int)
 
 pub fn find(plan: Plan) -> Crowding? {
   for index, job in plan.jobs {
-    if job.duration > job.period {
-      return Crowding { jobs: [index], window: job.period, needed: job.duration }
-    }
+    if job.duration > job.period { return Crowding { jobs: [index], shortage: :period } }
   }
 
   for resource in 0..plan.resources.size {
@@ -20,6 +23,10 @@ pub fn find(plan: Plan) -> Crowding? {
     if crowded_pair(plan, jobs) is some(pair) { return pair }
     for window in windows(plan.periods_on(resource)) {
       if crowded_group(plan, jobs, window) is some(group) { return group }
+    }
+
+    for window in plan.periods_on(resource) {
+      if crowded_gaps(plan, jobs, window) is some(group) { return group }
     }
   }
 
@@ -31,7 +38,9 @@ fn crowded_pair(plan: Plan, jobs: [Size]) -> Crowding? {
     for first in jobs[..position] {
       window = plan.jobs[first].period.gcd(plan.jobs[second].period)
       needed = plan.jobs[first].duration + plan.jobs[second].duration
-      if needed > window { return Crowding { jobs: [first, second], window, needed } }
+      if needed > window {
+        return Crowding { jobs: [first, second], shortage: :time(window, needed) }
+      }
     }
   }
 
@@ -60,7 +69,9 @@ fn crowded_group(plan: Plan, jobs: [Size], window: Length) -> Crowding? {
     group.push(index)
     periods.add(job.period)
     needed += share_of(window, job)
-    if needed > window { return Crowding { jobs: group.sorted(), window, needed } }
+    if needed > window {
+      return Crowding { jobs: group.sorted(), shortage: :time(window, needed) }
+    }
   }
 
   none
@@ -70,4 +81,30 @@ fn crowded_group(plan: Plan, jobs: [Size], window: Length) -> Crowding? {
 fn share_of(window: Length, job: Job) -> Int {
   spacing = job.period.gcd(window)
   if job.duration >= spacing { window } else { window / spacing * job.duration }
+}
+
+// Jobs that run in every window fence the windows off from each other. What they leave of each one
+// only holds so many whole runs of the slower jobs, even if there's time to spare in all.
+fn crowded_gaps(plan: Plan, jobs: [Size], window: Length) -> Crowding? {
+  var group = jobs.filter(job => window % plan.jobs[job].period == 0), runs = 0
+  free = window - group.sum(job => share_of(window, plan.jobs[job]))
+  slower =
+    jobs.filter(job => plan.jobs[job].period > window and plan.jobs[job].period % window == 0)
+
+  var cycle = window
+  for index in slower.sorted_by(job => -plan.jobs[job].duration) {
+    job = plan.jobs[index]
+    longer_cycle = timing.common_cycle(cycle, job.period) else panic("it divides the plan's cycle")
+    runs = runs * (longer_cycle / cycle) + longer_cycle / job.period
+    cycle = longer_cycle
+    group.push(index)
+
+    // Every run that's been counted is at least as long as this job's.
+    room_for = cycle / window * (free / job.duration)
+    if runs > room_for {
+      return Crowding { jobs: group.sorted(), shortage: :gaps(cycle, runs, room_for) }
+    }
+  }
+
+  none
 }

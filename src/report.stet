@@ -75,10 +75,13 @@ fn describe_conflict(conflict: Conflict) -> Text {
 
 fn describe_reason(reason: Reason, part: Plan) -> Text {
   match reason {
-    :crowded(crowding) if crowding.jobs.size == 1 =>
-      "{part.jobs[crowding.jobs[0]].name} takes longer than its period.\n"
-    :crowded(crowding) => "With these periods they have to share {crowding.window} us, "
-      + "but they need {crowding.needed} us.\n"
+    :crowded(crowding) => match crowding.shortage {
+      :period => "{part.jobs[crowding.jobs[0]].name} takes longer than its period.\n"
+      :time(window, needed) =>
+        "With these periods they have to share {window} us, but they need {needed} us.\n"
+      :gaps(cycle, runs, room_for) => "The slower ones run {runs} times in {cycle} us, "
+        + "but the gaps between the faster ones only hold {room_for} of those runs.\n"
+    }
     :deadlines(needed) => {
       var text = ""
       for index, chain in part.chains {

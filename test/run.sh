@@ -30,14 +30,16 @@ sed 's/within 600us/within 519us/' "$examples/packaging.plan" > tight.plan
 expect_exit 1 "$PROGRAM" tight.plan
 expect_text out 'chain cut within 519us'
 
-# 20 gaps hold two of these messages each, so 41 don't fit, but showing that takes too long.
+# No gap holds a long message and a short one, or three short ones, so there's a gap too few. But
+# showing that takes too long.
 {
   echo 'message fast every 100us takes 10us'
-  for n in $(seq 41); do echo "message slow$n every 2ms takes 31us"; done
+  for n in $(seq 10); do echo "message long$n every 2ms takes 60us"; done
+  for n in $(seq 21); do echo "message short$n every 2ms takes 31us"; done
 } > hard.plan
 expect_exit 3 "$PROGRAM" hard.plan --effort 1
 expect_text out 'No table was found, but one may exist'
-expect_text out 'every 2000us takes 31us'
+expect_text out 'every 2000us takes'
 
 expect_exit 2 "$PROGRAM" missing
 expect_text err 'no such file or folder'
