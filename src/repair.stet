@@ -171,9 +171,10 @@ fn Repair.first_try(edit self, index: Size, neighbors: [Neighbor]) -> Int {
 
   if @setbacks(index) == 0 { return 0 }
 
-  // Starting at the same place again could repeat the same setback forever.
+  // Starting at the same place again could repeat the same setback forever. Most tries start
+  // at the end of some other job, since starting anywhere else splits up the free time.
   period = @plan.jobs[index].period
-  if neighbors.is_empty() or @rng.below(4) == 0 { return @rng.below(period) }
+  if neighbors.is_empty() or @rng.below(20) == 0 { return @rng.below(period) }
 
   other = neighbors[@rng.below(neighbors.size)]
   other.offset + other.duration + other.beat * @rng.below(period / other.beat)
