@@ -126,7 +126,7 @@ test "says why tasks are too crowded" with scenarios {
   })
 }
 
-test "says so if a chain would take too long to check" with scenarios {
+test "says so if a chain would take too long to check, unless its periods clash" with scenarios {
   plan = """
     controller a
     task fast on a every 2us takes 1us
@@ -136,6 +136,7 @@ test "says so if a chain would take too long to check" with scenarios {
   with_tool(() => {
     result = run_command("-", input: plan)
     expect result.exit_code == 3 and result.stdout.contains("Chain c has 500000000000 readings")
+    expect run_command("-", input: plan.replace("1000000s", "999999999999us")).exit_code == 1
   })
 }
 

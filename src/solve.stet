@@ -1,6 +1,7 @@
 // Turns a plan into an answer.
 import ./budget { Budget }
 import ./conflict { Conflict }
+import ./crowding
 import ./plan { Chain, Plan }
 import ./room
 import ./search
@@ -31,7 +32,12 @@ pub fn solve(plan: Plan, effort: Effort) -> Answer {
   var budget = Budget { left: effort * steps_per_effort }
   for chain in plan.chains {
     readings = reading_count(plan, chain)
-    if readings > budget.left / chain.steps.size { return :too_many_readings(chain.name, readings) }
+    if readings > budget.left / chain.steps.size {
+      // Such odd periods often clash outright, and the search says so before it follows a reading.
+      if crowding.find(plan) is not none { break }
+      return :too_many_readings(chain.name, readings)
+    }
+
     budget.spend(readings * chain.steps.size)
   }
 
