@@ -21,3 +21,22 @@
 4. If I'm told that some tasks don't fit together, then no table for them exists.
 5. Room that I'm shown is really free, so a task that I add there moves nothing else.
 6. The same plan always gives the same table.
+
+## Other rules
+- One job may start in the very microsecond that another ends, and may use its output.
+- A run may cross the end of the cycle. It then also takes up the start of the next.
+- A time with a point or a comma is refused, since `1.500` means different things in German and
+  English. Periods, durations and deadlines can't be zero, and `at` has to be less than the period.
+- Times are counted in 64 bits, so a time or a cycle over 10^15 us (31 years) is refused. So is a
+  chain whose periods and durations add up to over four times that.
+- Names are case-sensitive, and can't hold a space, `#`, `:` or `->`. Tasks and messages share one
+  set of names, and no controller may be called `network`.
+- A chain may visit a task twice, but can't have two messages in a row.
+- A task that's longer than its period is a conflict, and not a mistake in the file.
+- Only the first mistake in a file, or one conflict, is reported. A plan with no jobs is a mistake.
+- Making room may use up a chain's margin. To keep a margin, write a shorter deadline.
+- Effort is a count of steps and not a time, so a slower computer gives the same table. A different
+  `--effort` may give a different one.
+- If a chain has more readings in its cycle than the effort can check, the program gives up at once.
+- `% busy` leaves out the spare slots, and is rounded up.
+- `--pin` doesn't keep the plan's comments. Without a table, it changes nothing in the output.
