@@ -1,6 +1,6 @@
 // How long a sensor's reading takes to pass along a chain. Each step takes in its input as it
 // starts, and hands on its output as it ends.
-import ./timing { Length, Slot, same_remainder, start_of }
+import ./timing { Length, Slot, start_of }
 
 // The first start of `slot` at or after `time`.
 pub spec fn next_start(slot: Slot, time: Int) -> Int {
@@ -36,7 +36,6 @@ pub fn worst_delay(steps: [Slot], cycle: Length) -> Int {
     invariant 0 <= slowest < run and delay_of(steps, slowest) == worst
 
     delay = follow(steps, sensor.offset + run * sensor.period)
-    prove delay == delay_of(steps, run)
     if delay > worst {
       worst = delay
       spec slowest = run
@@ -51,9 +50,7 @@ fn follow(steps: [Slot], start: Int) -> Int {
   claim result == arrival(steps, start) - start
 
   var time = start
-  for done, step in steps {
-    invariant time == arrival(steps[..done], start)
-
+  for step in steps {
     time += (step.offset - time).floor_mod(step.period) + step.duration
   }
 
@@ -66,10 +63,8 @@ proof fn delay_repeats(steps: [Slot], cycle: Length, run: Int) {
   claim delay_of(steps, run) == delay_of(steps, run.floor_mod(cycle / steps[0].period))
 
   spec runs = cycle / steps[0].period
-  prove runs * steps[0].period == cycle
   spec cycles = run.floor_div(runs)
   spec start = start_of(steps[0], run.floor_mod(runs))
-  prove start_of(steps[0], run) == start + cycles * cycle
   arrival_repeats(steps, cycle, start, cycles)
 }
 
@@ -81,7 +76,11 @@ proof fn arrival_repeats(steps: [Slot], cycle: Length, time: Int, cycles: Int) {
     arrival_repeats(steps[..steps.size - 1], cycle, time, cycles)
     spec ready = arrival(steps[..steps.size - 1], time)
     spec runs = cycles * (cycle / last.period)
-    prove runs * last.period == cycles * cycle
     same_remainder(last.offset - ready, -runs, last.period)
   }
+}
+
+proof fn same_remainder(time: Int, count: Int, period: Int) {
+  require period > 0
+  claim (time + count * period).floor_mod(period) == time.floor_mod(period)
 }

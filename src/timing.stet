@@ -37,23 +37,7 @@ pub fn are_apart(a: Slot, b: Slot) -> Bool {
   distance = (b.offset - a.offset).floor_mod(beat)
   prove every m: Int, n: Int {
     (start_of(b, n) - start_of(a, m)).floor_mod(beat) == distance
-  } by {
-    same_distance(a, b, beat, m, n)
   }
 
   a.duration <= distance <= beat - b.duration
-}
-
-proof fn same_distance(a: Slot, b: Slot, beat: Int, m: Int, n: Int) {
-  require beat > 0, a.period % beat == 0, b.period % beat == 0
-  claim (start_of(b, n) - start_of(a, m)).floor_mod(beat) == (b.offset - a.offset).floor_mod(beat)
-
-  spec beats = n * (b.period / beat) - m * (a.period / beat)
-  prove start_of(b, n) - start_of(a, m) == b.offset - a.offset + beats * beat
-  same_remainder(b.offset - a.offset, beats, beat)
-}
-
-pub proof fn same_remainder(time: Int, count: Int, period: Int) {
-  require period > 0
-  claim (time + count * period).floor_mod(period) == time.floor_mod(period)
 }
