@@ -1,5 +1,5 @@
 import random
-import ./model
+import ./model { with_deadline }
 import ./parse { parse }
 import ./samples
 
@@ -35,12 +35,6 @@ test "a conflict has no table, but has one without any of its lines" {
   }
 
   expect explained > 20
-}
-
-fn with_deadline(plan: Plan, chain: Size, deadline: Int) -> Plan {
-  var changed = plan
-  changed.chains[chain].deadline = deadline
-  changed
 }
 
 const tight_gaps = """

@@ -39,6 +39,12 @@ pub fn slowest_reading(steps: [Slot]) -> Int {
   slowest
 }
 
+pub fn with_deadline(plan: Plan, chain: Size, deadline: Int) -> Plan {
+  var changed = plan
+  changed.chains[chain].deadline = deadline
+  changed
+}
+
 // Tries every offset for every job.
 pub fn has_table(plan: Plan) -> Bool { can_finish(plan, []) }
 

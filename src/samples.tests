@@ -30,6 +30,32 @@ pub fn tiny_plan(edit rng: random.Rng) -> Plan {
   plan
 }
 
+// A tiny plan that a file could hold: its chains have a message wherever they change controller.
+pub fn tiny_machine(edit rng: random.Rng) -> Plan {
+  var plan = Plan { ..tiny_plan(edit rng), chains: [] }
+  tasks = plan.all_jobs().filter(job => plan.jobs[job].kind == :task)
+  if tasks.is_empty() { return plan }
+
+  for index in 0..rng.below(4) {
+    var steps: List<Size> = [tasks[rng.below(tasks.size)]]
+    for _ in 0..rng.below(3) {
+      next = tasks[rng.below(tasks.size)]
+      if plan.jobs[next].resource != plan.jobs[steps[steps.size - 1]].resource {
+        messages = plan.jobs_on(network)
+        if messages.is_empty() { continue }
+        steps.push(messages[rng.below(messages.size)])
+      }
+
+      steps.push(next)
+    }
+
+    deadline = steps.sum(step => plan.jobs[step].duration) + rng.below(4 * steps.size)
+    plan.chains.push(Chain { name: "chain{index}", deadline, steps })
+  }
+
+  plan
+}
+
 // A busy machine that's known to have a table, because it's made from one. Its deadlines are a
 // tenth longer than that table's delays.
 pub fn planted_plan(edit rng: random.Rng, controllers: Int, chains: Int) -> Plan {

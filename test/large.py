@@ -85,6 +85,8 @@ assert offsets.keys() == jobs.keys()
 
 rows = [row.split() for row in delays.splitlines()[2:]]
 assert [row[3] for row in rows] == list(chains)
-for delay, _, _, name in rows:
+for *numbers, name in rows:
     deadline, steps = chains[name]
-    assert int(delay) == slowest_reading(steps, jobs, offsets) <= deadline, name
+    delay = slowest_reading(steps, jobs, offsets)
+    assert delay <= deadline, name
+    assert list(map(int, numbers)) == [delay, deadline, deadline - delay], name

@@ -1,0 +1,201 @@
+// These tests read the printed text back, and judge it by the model alone.
+import random
+import ./budget { Budget }
+import ./model { with_deadline }
+import ./parse { parse }
+import ./plan { Job }
+import ./samples
+import ./timing { Slot }
+
+fn number(word: Str) -> Int { word.to_int() else panic("expected a number") }
+
+type Row { name: Text, resource: Size, slot: Slot }
+
+// Checks a resource's title against its rows, and returns those.
+fn read_rows(section: Str, plan: Plan, resource: Size, cycle: Int) -> List<Row> {
+  title = if resource == network { "Network" } else { "Controller {plan.resources[resource]}" }
+  lines = section.lines()
+  if lines == ["{title}, unused"] { return [] }
+
+  expect lines[1].words().list() == ["offset", "duration", "period", "name"]
+  rows = lines[2..].map(line => {
+    [offset, duration, period, name] = line.words().list() else panic("expected four columns")
+    slot = Slot { offset: number(offset), duration: number(duration), period: number(period) }
+    Row { name, resource, slot }
+  })
+
+  expect rows.map(row => row.slot.offset).is_sorted()
+
+  var busy = 0, percent = 0
+  for time in 0..cycle {
+    busy += rows.count(row => row.name != "(spare)" and model.is_running(row.slot, time))
+  }
+
+  while percent * cycle < 100 * busy { percent += 1 }
+  expect lines[0] == "{title}, {percent}% busy"
+  rows
+}
+
+// The plan's jobs in its own order, and then the spare slots.
+fn read_table(text: Str, plan: Plan) -> List<Row> {
+  sections = text.split_text("\n\n").list()
+  expect sections.size == 1 + plan.resources.size + min(plan.chains.size, 1)
+
+  cycle = model.cycle_of(plan.jobs.map(job => job.slot(0)))
+  expect sections[0] == "The cycle is {cycle} us long. All times are in microseconds."
+
+  var rows = List<Row>()
+  for position in 1..=plan.resources.size {
+    rows.append(read_rows(sections[position], plan, position % plan.resources.size, cycle))
+  }
+
+  listed = plan.jobs.flat_map(job => rows.filter(row => row.name == job.name))
+  spares = rows.filter(row => row.name == "(spare)")
+  expect listed.map(row => (row.name, row.resource))
+    == plan.jobs.map(job => (job.name, job.resource))
+  expect listed.size + spares.size == rows.size
+  listed + spares
+}
+
+fn as_job(row: Row) -> Job {
+  Job {
+    name: row.name,
+    kind: :spare,
+    resource: row.resource,
+    period: row.slot.period,
+    duration: row.slot.duration,
+  }
+}
+
+test "a printed table keeps every rule, and shows the true delays and margins" {
+  var rng = random.new(each(40..45)), margins = 0
+  for _ in 0..100 {
+    plan = samples.tiny_machine(edit rng)
+    if not model.has_table(plan) { continue }
+
+    text = describe(solve.solve(plan, 1))
+    rows = read_table(text, plan)
+    with_spares = Plan { ..plan, jobs: plan.jobs + rows[plan.jobs.size..].map(row => as_job(row)) }
+    expect model.is_table(with_spares, rows.map(row => row.slot))
+
+    var expected: List<Text> = ["worst delay deadline margin chain"]
+    for chain in plan.chains {
+      delay = model.slowest_reading(chain.steps.map(step => rows[step].slot))
+      expected.push("{delay} {chain.deadline} {chain.deadline - delay} {chain.name}")
+      if delay < chain.deadline { margins += 1 }
+    }
+
+    if text.cut_text("\nChains\n").1 is some(section) {
+      expect section.lines().map(line => line.words().list().join(" ")) == expected
+    } else {
+      expect plan.chains.is_empty()
+    }
+  }
+
+  expect margins > 10
+}
+
+// The plan's lines, in a form that doesn't depend on their positions.
+fn lines_of(plan: Plan) -> List<Text> {
+  jobs = plan.jobs.map(
+    job => "{job.name} {plan.resources[job.resource]} {job.period} {job.duration} {job.fixed else -1}"
+  )
+  chains = plan.chains.map(
+    chain => "{chain.name} {chain.deadline} {chain.steps.map(step => plan.jobs[step].name)}"
+  )
+  jobs + chains
+}
+
+test "a printed conflict is lines of the plan that have no table, with the least deadlines" {
+  var rng = random.new(each(45..50)), deadlines = 0
+  for _ in 0..300 {
+    plan = samples.tiny_machine(edit rng)
+    if model.has_table(plan) { continue }
+
+    text = describe(solve.solve(plan, 1))
+    [heading, listing, reasons] = text.split_text("\n\n").list() else panic("expected three parts")
+    part = parse(listing)
+    expect heading == "No table exists. These don't fit together:"
+    expect not model.has_table(part)
+    expect lines_of(part).all(line => lines_of(plan).has(line))
+
+    lines = reasons.lines()
+    expect lines[max(part.chains.size, 1)..] == ["The rest of the plan may have other conflicts."]
+    for index, chain in part.chains {
+      var least = Int(chain.deadline)
+      while not model.has_table(with_deadline(part, index, least)) { least += 1 }
+      expect lines[index]
+        == "With no other change, chain {chain.name} would need a deadline of at least {least} us."
+      deadlines += 1
+    }
+  }
+
+  expect deadlines > 10
+}
+
+// What's printed below the lines of a conflict.
+fn reason_in(answer: Answer) -> List<Text> {
+  describe(answer).split_text("\n\n").list()[2].lines().map(line => "{line}")
+}
+
+test "each chain of a conflict is given its own least deadline" {
+  // Only one of the two can follow the sensor at once. The other waits for it.
+  plan = parse("""
+    controller a
+    controller b
+    task sense on a every 1ms takes 100us
+    task cut on a every 1ms takes 200us
+    message heat every 1ms takes 10us
+    task warm on a every 1ms takes 50us
+    task seal on b every 1ms takes 20us
+    chain cutting within 300us: sense -> cut
+    chain sealing within 180us: sense -> warm -> heat -> seal
+    """)
+  expect reason_in(solve.solve(plan, 1)) == [
+    "With no other change, chain cutting would need a deadline of at least 350 us.",
+    "With no other change, chain sealing would need a deadline of at least 380 us.",
+    "The rest of the plan may have other conflicts.",
+  ]
+}
+
+test "a shortage of gaps is printed with the runs and the room for them" {
+  var text = "message fast every 1ms takes 100us\n"
+  for index in 0..4 { text += "message slow{index} every 3ms takes 500us\n" }
+  expect reason_in(solve.solve(parse(text), 1)) == [
+    "The slower ones run 4 times in 3000 us, "
+      + "but the gaps between the faster ones only hold 3 of those runs.",
+    "The rest of the plan may have other conflicts.",
+  ]
+}
+
+const clash = """
+  message bystander every 1ms takes 1us
+  message first every 1ms takes 100us at 0us
+  message second every 1ms takes 100us at 99us
+  """
+
+test "a conflict has a warning just when it wasn't narrowed down" {
+  plan = parse(clash)
+  expect reason_in(solve.solve(plan, 1)) == [
+    "Every choice of offsets makes two of them overlap.",
+    "The rest of the plan may have other conflicts.",
+  ]
+
+  var budget = Budget { left: 0 }
+  expect reason_in(:conflict(conflict.explain(plan, plan, edit budget))) == [
+    "Every choice of offsets makes two of them overlap.",
+    "Some of them may play no part. A higher --effort may shorten the list.",
+    "The rest of the plan may have other conflicts.",
+  ]
+}
+
+test "a search that gave up isn't printed as a conflict" {
+  expect describe(:undecided(parse(clash).only([1]))) == """
+    No table was found, but one may exist. These were the hardest to place:
+
+      message first every 1000us takes 100us at 0us
+
+    A higher --effort searches for longer.
+
+    """
+}
