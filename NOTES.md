@@ -30,7 +30,7 @@
 - Times are counted in 64 bits, so a time or a cycle over 10^15 us (31 years) is refused. So is a
   chain whose periods and durations add up to over four times that.
 - Names are case-sensitive, and can't hold a space, `#`, `:` or `->`. Tasks and messages share one
-  set of names, and no controller may be called `network`.
+  set of names. None of them may be called `(spare)`, and no controller may be called `network`.
 - A chain may visit a task twice, but can't have two messages in a row.
 - A task that's longer than its period is a conflict, and not a mistake in the file.
 - Only the first mistake in a file, or one conflict, is reported. A plan with no jobs is a mistake.

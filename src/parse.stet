@@ -1,6 +1,6 @@
 // Reads a plan from its text. README.md describes the format.
 import unicode
-import ./plan { Chain, Job, Kind, Plan, network }
+import ./plan { Chain, Job, Kind, Plan, network, spare_name }
 import ./timing { Length, Offset, max_time }
 
 pub data Invalid { line: Int, message: Text }
@@ -48,6 +48,7 @@ table expected_form(keyword: Str) -> Str {
 }
 
 fn Parser.add_controller(edit self, name: Str) {
+  check_name(name)
   if @plan.resources.any(taken => taken == name) { fail already_taken(name) }
   @plan.resources.push(name)
 }
@@ -69,6 +70,11 @@ fn Parser.add_job(
   duration: Str,
   rest: [Str],
 ) {
+  check_name(name)
+  if name == spare_name {
+    fail Mistake { message: "the name {name} is kept for free room" }
+  }
+
   if @job_named.has(name) { fail already_taken(name) }
 
   var job = Job {
@@ -92,6 +98,7 @@ fn Parser.add_job(
 }
 
 fn Parser.add_chain(edit self, name: Str, deadline: Str, path: [Str]) {
+  check_name(name)
   if @plan.chains.any(chain => chain.name == name) { fail already_taken(name) }
   if path.size % 2 == 0 { fail Mistake { message: expected_form("chain") } }
 
@@ -135,6 +142,11 @@ fn check_route(steps: [Job]) {
       fail Mistake { message: "the chain's delay is too long to count" }
     }
   }
+}
+
+// These are split off as words of their own, so a longer name never holds one.
+fn check_name(name: Str) {
+  if name == ":" or name == "->" { fail Mistake { message: "{name} can't be a name" } }
 }
 
 fn already_taken(name: Str) -> Mistake { Mistake { message: "the name {name} is already taken" } }

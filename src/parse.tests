@@ -75,6 +75,22 @@ test "names are listed once, before they're used" {
   expect parse(machine + "chain c within 1ms: sense\n".repeat(2)) fails Invalid { line: 7, .. }
 }
 
+test "a job can't pass for free room in the table" {
+  start = each("task (spare) on a", "message (spare)")
+  expect mistake_in("{start} every 1ms takes 1us") == "the name (spare) is kept for free room"
+}
+
+test "a chain's punctuation isn't a name" {
+  name = each(":", "->")
+  line = each(
+    "controller {name}",
+    "task {name} on a every 1ms takes 1us",
+    "message {name} every 1ms takes 1us",
+    "chain {name} within 1ms: sense",
+  )
+  expect mistake_in(line) == "{name} can't be a name"
+}
+
 test "a chain has to follow the machine's wiring" {
   expect mistake_in("chain c within 1ms: sense -> drive")
     == "sense and drive are on different controllers, so a message has to come between them"

@@ -7,6 +7,8 @@ pub const network = 0
 // A spare job is room that the program has set aside.
 pub type Kind = task | message | spare
 
+pub const spare_name = "(spare)"
+
 pub data Job {
   name: Text,
   kind: Kind,

@@ -1,6 +1,6 @@
 // Leaves room for later additions, by fitting spare slots into a table like any other job.
 import ./budget { Budget }
-import ./plan { Job, Plan }
+import ./plan { Job, Plan, spare_name }
 import ./repair { Repair }
 import ./timing { Length, Offset }
 
@@ -20,7 +20,7 @@ pub fn make(plan: Plan, offsets: [Offset], edit budget: Budget) -> (List<Job>, L
     var spares = List<Spare>()
     for resource in 0..plan.resources.size {
       period = periods[resource].get(rank) else continue
-      spare = Job { name: "(spare)", kind: :spare, resource, period, duration: 1 }
+      spare = Job { name: spare_name, kind: :spare, resource, period, duration: 1 }
       spares.push(Spare {
         job: table.add_unplaced(spare),
         too_long: most_room(plan, resource, period) + 1,
