@@ -1,7 +1,8 @@
 // The text that the engineer reads. Numbers have no separators, which differ between countries.
 import unicode
 import ./conflict { Conflict, Reason }
-import ./plan { Chain, Plan, network }
+import ./parse { parse }
+import ./plan { Chain, Job, Plan, network }
 import ./solve { Answer }
 import ./timetable { Timetable }
 
@@ -97,9 +98,27 @@ fn describe_reason(reason: Reason, part: Plan) -> Text {
 
 // Writes the plan with every offset fixed, so that what's added to it later moves nothing.
 pub fn pinned_plan(table: Timetable) -> Text {
-  var pinned = table.plan
-  for index, slot in table.slots { pinned.jobs[index].fixed = slot.offset }
-  as_lines(pinned, with_unused: true)
+  claim parse(result) returns pinned and pins(pinned, table)
+
+  var fixed = table.plan
+  for index, slot in table.slots { fixed.jobs[index].fixed = slot.offset }
+  text = as_lines(fixed, with_unused: true)
+
+  read_back = parse(text) catch _ { panic("the pinned plan can't be read") }
+  if not pins(read_back, table) { panic("the pinned plan reads back as another one") }
+  text
+}
+
+// Whether `pinned` is the table's plan, without its spare slots and with the table's offsets.
+fn pins(pinned: Plan, table: Timetable) -> Bool {
+  jobs = table.plan.jobs
+  pinned.resources == table.plan.resources
+    and pinned.chains == table.plan.chains
+    and pinned.jobs.size <= jobs.size
+    and jobs[pinned.jobs.size..].all(job => job.kind == :spare)
+    and every index, job in pinned.jobs {
+      job == Job { ..jobs[index], fixed: table.slots[index].offset }
+    }
 }
 
 // Writes a plan, or a part of one, in the format that `parse` reads.

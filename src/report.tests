@@ -199,3 +199,93 @@ test "a search that gave up isn't printed as a conflict" {
 
     """
 }
+
+fn table_for(plan: Plan) -> Timetable {
+  :table(table) = solve.solve(plan, 1) else panic("expected a table")
+  table
+}
+
+fn offsets_in(table: Timetable) -> List<Int> { table.slots.map(slot => Int(slot.offset)) }
+
+// Turns each "# spare on RESOURCE every PERIOD takes DURATION at OFFSET" into a job that takes all
+// of that time, in one period out of every few. It's up to the search to find where.
+fn with_spares_filled(pinned: Str, edit rng: random.Rng) -> Text {
+  var text = "{pinned}"
+  for index, line in pinned.lines() {
+    ["#", "spare", "on", resource, "every", period, "takes", duration, "at", _] =
+      line.words().list() else continue
+    start = if resource == "network" {
+      "message new{index}"
+    } else {
+      "task new{index} on {resource}"
+    }
+
+    slower = number(period.trim_suffix("us")) * [1, 1, 2, 3][rng.below(4)]
+    text += "{start} every {slower}us takes {duration}\n"
+  }
+
+  text
+}
+
+test "a pinned plan is the same plan, and all of its spare slots can be filled at once" {
+  var rng = random.new(each(50..55)), added = 0
+  for _ in 0..60 {
+    plan = samples.tiny_machine(edit rng)
+    if not model.has_table(plan) { continue }
+
+    table = table_for(plan)
+    rows = read_table(describe(:table(table)), plan)
+    offsets = rows[..plan.jobs.size].map(row => Int(row.slot.offset))
+    pinned = pinned_plan(table)
+    fixed = plan.all_jobs().map(job => Job { ..plan.jobs[job], fixed: offsets[job] })
+    expect parse(pinned) == Plan { ..plan, jobs: fixed }
+
+    // The comments list the same room as the table.
+    expect pinned.lines().filter(line => line.starts_with("#")).map(line => "{line}").sorted()
+      == rows[plan.jobs.size..]
+        .map(
+          row => "# spare on {plan.resources[row.resource]} "
+            + "every {row.slot.period}us takes {row.slot.duration}us at {row.slot.offset}us"
+        )
+        .sorted()
+
+    fuller = parse(with_spares_filled(pinned, edit rng))
+    next = table_for(fuller)
+    expect fuller.jobs.size == rows.size
+    expect model.is_table(fuller, next.slots[..rows.size])
+    expect offsets_in(next)[..plan.jobs.size] == offsets
+    added += rows.size - plan.jobs.size
+  }
+
+  expect added > 30
+}
+
+test "names that look like the plan's own words and signs are pinned as they are" {
+  name = each("-", ">", "a-", ">b", "at", "on", "task", "spare", "1us", "Maß", "a\u{feff}")
+  plan = parse("""
+    controller {name}
+    task {name} on {name} every 1s takes 1ms at 7us
+    chain {name} within 2s: {name} -> {name}
+    """)
+  expect parse(pinned_plan(table_for(plan))) == plan
+}
+
+test "a plan that differs from its table in any way doesn't count as pinned" {
+  table = table_for(parse("""
+    controller a
+    task sense on a every 1ms takes 10us
+    task idle on a every 1ms takes 10us
+    chain c within 1ms: sense
+    """))
+  text = pinned_plan(table)
+  (from, to) = each(
+    (" at 0us", ""),
+    (" at 0us", " at 1us"),
+    ("takes 10us", "takes 9us"),
+    ("within 1000us", "within 999us"),
+    ("task idle", "# task idle"),
+    ("chain", "# chain"),
+    ("# spare on a", "task spare on a"),
+  )
+  expect pins(parse(text), table) and not pins(parse(text.replace(from, to)), table)
+}

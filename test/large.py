@@ -2,6 +2,7 @@
 """Runs the built program on a large machine, and checks what it prints a microsecond at a time."""
 import os
 import random
+import re
 import subprocess
 
 CYCLE = 100_000
@@ -30,14 +31,22 @@ def make_machine():
     return jobs, chains
 
 
-def run(jobs, chains):
+def job_line(name, resource, period, duration):
+    start = f"message {name}" if resource == "Network" else f"task {name} on {resource}"
+    return f"{start} every {period}us takes {duration}us"
+
+
+def plan_of(jobs, chains):
     lines = [f"controller {name}" for name in CONTROLLERS]
     for name, (resource, period, duration) in jobs.items():
-        start = f"message {name}" if resource == "Network" else f"task {name} on {resource}"
-        lines.append(f"{start} every {period}us takes {duration}us")
+        lines.append(job_line(name, resource, period, duration))
     for name, (deadline, steps) in chains.items():
         lines.append(f"chain {name} within {deadline}us: {' -> '.join(steps)}")
-    return subprocess.run([os.environ["PROGRAM"], "-"], input="\n".join(lines), text=True,
+    return "\n".join(lines)
+
+
+def run(plan, *options):
+    return subprocess.run([os.environ["PROGRAM"], "-", *options], input=plan, text=True,
                           stdout=subprocess.PIPE, check=True).stdout
 
 
@@ -45,7 +54,6 @@ def check_resource(section, jobs, offsets):
     title, _, *rows = section.splitlines()
     resource = title.split(",")[0].split()[-1]
     busy = set()
-    assert any(row.endswith("(spare)") for row in rows), f"no room on {resource}"
     for row in rows:
         offset, duration, period = map(int, row.split()[:3])
         name = row.split()[3]
@@ -72,21 +80,42 @@ def slowest_reading(steps, jobs, offsets):
     return slowest
 
 
+def check_table(output, jobs, chains):
+    """Returns each job's offset."""
+    heading, *resources, delays = output.split("\n\n")
+    assert heading.startswith(f"The cycle is {CYCLE} us long")
+    offsets = {}
+    for section in resources:
+        check_resource(section, jobs, offsets)
+    assert offsets.keys() == jobs.keys()
+
+    rows = [row.split() for row in delays.splitlines()[2:]]
+    assert [row[3] for row in rows] == list(chains)
+    for *numbers, name in rows:
+        deadline, steps = chains[name]
+        delay = slowest_reading(steps, jobs, offsets)
+        assert delay <= deadline, name
+        assert list(map(int, numbers)) == [delay, deadline, deadline - delay], name
+    return offsets
+
+
+def jobs_for_spares(pinned):
+    """A job for each spare slot, which takes all of it."""
+    spares = re.findall(r"^# spare on (\S+) every (\d+)us takes (\d+)us", pinned, re.MULTILINE)
+    return {f"new{n}": (resource.replace("network", "Network"), int(period), int(duration))
+            for n, (resource, period, duration) in enumerate(spares)}
+
+
 jobs, chains = make_machine()
-output = run(jobs, chains)
-assert run(jobs, chains) == output, "two runs gave different tables"
+plan = plan_of(jobs, chains)
+output = run(plan)
+assert run(plan) == output, "two runs gave different tables"
+offsets = check_table(output, jobs, chains)
+assert all("(spare)" in section for section in output.split("\n\n")[1:-1]), "no room"
 
-heading, *resources, delays = output.split("\n\n")
-assert heading.startswith(f"The cycle is {CYCLE} us long")
-offsets = {}
-for section in resources:
-    check_resource(section, jobs, offsets)
-assert offsets.keys() == jobs.keys()
-
-rows = [row.split() for row in delays.splitlines()[2:]]
-assert [row[3] for row in rows] == list(chains)
-for *numbers, name in rows:
-    deadline, steps = chains[name]
-    delay = slowest_reading(steps, jobs, offsets)
-    assert delay <= deadline, name
-    assert list(map(int, numbers)) == [delay, deadline, deadline - delay], name
+pinned = run(plan, "--pin")
+added = jobs_for_spares(pinned)
+assert len(added) == output.count("(spare)")
+fuller = pinned + "\n".join(job_line(name, *job) for name, job in added.items())
+later = check_table(run(fuller), jobs | added, chains)
+assert all(later[name] == offsets[name] for name in jobs), "filling the spare slots moved a job"
