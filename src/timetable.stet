@@ -43,6 +43,35 @@ pub spec fn is_worst_delay(worst: Int, chain: Chain, slots: [Slot]) -> Bool {
     and any run: Int { delay_of(steps, run) == worst }
 }
 
+// The same rules, for any slots that someone might come up with.
+pub spec fn is_table(plan: Plan, slots: [Slot]) -> Bool {
+  slots.size == plan.jobs.size
+    and (every index, job in plan.jobs { suits(slots[index], job) })
+    and (every first in 0..slots.size, second in 0..slots.size {
+      if first != second and plan.jobs[first].resource == plan.jobs[second].resource {
+        never_overlap(slots[first], slots[second])
+      }
+    })
+    and every chain in plan.chains { meets_deadline(chain, slots) }
+}
+
+pub spec fn meets_deadline(chain: Chain, slots: [Slot]) -> Bool {
+  if any step in chain.steps { step >= slots.size } { return false }
+
+  every run: Int {
+    delay_of(chain.steps.map(step => slots[step]), run) <= chain.deadline
+  }
+}
+
+pub spec fn has_no_table(plan: Plan) -> Bool {
+  every slots: List<Slot> { not is_table(plan, slots) }
+}
+
+// `is_table` asks for no more than `check` does, so what has no table can never pass that.
+pub proof fn every_timetable_is_a_table(table: Timetable) {
+  claim is_table(table.plan, table.slots) and not has_no_table(table.plan)
+}
+
 pub type Flaw =
   | wrong_count
   | misplaced(job: Int)

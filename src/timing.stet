@@ -1,4 +1,5 @@
 // The arithmetic of work that repeats forever. All times are whole microseconds.
+import ./multiples { is_multiple, strides_to }
 
 // About 31 years, which leaves room to add and multiply times in 64 bits.
 pub const max_time = 1_000_000_000_000_000
@@ -40,4 +41,33 @@ pub fn are_apart(a: Slot, b: Slot) -> Bool {
   }
 
   a.duration <= distance <= beat - b.duration
+}
+
+// What `are_apart` asks for is also needed, so a search that goes by it misses no table.
+pub proof fn apart_in_every_beat(a: Slot, b: Slot) {
+  require never_overlap(a, b)
+  claim a.duration
+    <= (b.offset - a.offset).floor_mod(a.period.gcd(b.period))
+    <= a.period.gcd(b.period) - b.duration
+
+  spec beat = a.period.gcd(b.period)
+  spec distance = (b.offset - a.offset).floor_mod(beat)
+  some_runs_start_at(a, b, distance)
+  some_runs_start_at(a, b, distance - beat)
+}
+
+// Some run of `b` starts at just this distance from a run of `a`.
+proof fn some_runs_start_at(a: Slot, b: Slot, distance: Int) {
+  require never_overlap(a, b), -max_time <= distance <= max_time
+  require (distance - b.offset + a.offset) % a.period.gcd(b.period) == 0
+  claim a.duration <= distance or distance <= -b.duration
+
+  spec target = distance - b.offset + a.offset
+  prove b.period.gcd(a.period) == a.period.gcd(b.period)
+  spec n = strides_to(target, b.period, a.period)
+  spec m = (n * b.period - target) / a.period
+  prove m * a.period == n * b.period - target
+  prove -3 * max_time <= m <= 4 * max_time
+  prove start_of(b, n) - start_of(a, m) == distance
+  prove end_of(a, m) <= start_of(b, n) or end_of(b, n) <= start_of(a, m)
 }
