@@ -4,16 +4,22 @@
 // overlap are still apart in that picture if their periods' common divisor divides the window. So a
 // group in which every pair is like that has to fit side by side into one window.
 import ./plan { Job, Plan }
+import ./shortage { Shortage }
 import ./timing { Length }
 
 pub data Crowding { jobs: List<Size>, shortage: Shortage }
 
-pub type Shortage =
-  | period  // One job takes longer than its period.
-  | time(window: Length, needed: Int)
-  | gaps(cycle: Length, runs: Int, room_for: Int)
-
 pub fn find(plan: Plan) -> Crowding? {
+  crowded = try spot(plan)
+  if crowded.shortage is not :gaps(_, _, _)
+      and not crowded.shortage.is_true_of(plan.only(crowded.jobs)) {
+    panic("a shortage was miscounted")
+  }
+
+  crowded
+}
+
+fn spot(plan: Plan) -> Crowding? {
   for index, job in plan.jobs {
     if job.duration > job.period { return Crowding { jobs: [index], shortage: :period } }
   }

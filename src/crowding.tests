@@ -1,16 +1,6 @@
 import random
 import ./model
-import ./parse { parse }
-
-// Each pair is a period and a duration.
-fn messages(times: [(Int, Int)]) -> Plan {
-  var text = ""
-  for index, (period, duration) in times {
-    text += "message m{index} every {period}us takes {duration}us\n"
-  }
-
-  parse(text)
-}
+import ./samples { messages }
 
 test "a job can't be longer than its period" {
   expect find(messages([(10, 10)])) is none

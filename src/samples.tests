@@ -1,8 +1,19 @@
 // Random plans for the tests.
 import random
 import ./delay
+import ./parse { parse }
 import ./plan { Chain, Job, Plan, network }
 import ./timing { Slot }
+
+// Each pair is a period and a duration.
+pub fn messages(times: [(Int, Int)]) -> Plan {
+  var text = ""
+  for index, (period, duration) in times {
+    text += "message m{index} every {period}us takes {duration}us\n"
+  }
+
+  parse(text)
+}
 
 // A plan that's small enough to try every table. About half of them have one.
 pub fn tiny_plan(edit rng: random.Rng) -> Plan {

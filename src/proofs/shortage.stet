@@ -1,0 +1,151 @@
+// Why a shortage rules out every table. Slots that never run at once do at most a microsecond of
+// work in each microsecond, so the work in a window can't add up to more than its length.
+part of shortage
+
+spec fn is_running(slot: Slot, time: Int) -> Bool {
+  (time - slot.offset).floor_mod(slot.period) < slot.duration
+}
+
+spec fn take_turns(slots: [Slot]) -> Bool {
+  every second in 0..slots.size, first in 0..second {
+    never_run_at_once(slots[first], slots[second])
+  }
+}
+
+spec data Time { micros: Int }
+
+spec fn never_run_at_once(a: Slot, b: Slot) -> Bool {
+  opaque
+  every time: Time {
+    not (is_running(a, time.micros) and is_running(b, time.micros))
+  }
+}
+
+// The number of the latest run to have started.
+spec fn run_at(slot: Slot, time: Int) -> Int { (time - slot.offset).floor_div(slot.period) }
+
+// The work that's been done between the slot's offset and `time`.
+spec fn work_by(slot: Slot, time: Int) -> Int {
+  opaque
+  run_at(slot, time) * slot.duration
+    + min((time - slot.offset).floor_mod(slot.period), slot.duration)
+}
+
+spec fn total_work_by(slots: [Slot], time: Int) -> Int { slots.sum(slot => work_by(slot, time)) }
+
+proof fn work_in_a_microsecond(slot: Slot, time: Int) {
+  require slot.duration <= slot.period
+  claim work_by(slot, time + 1) == work_by(slot, time) + if is_running(slot, time) { 1 } else { 0 }
+
+  if (time - slot.offset).floor_mod(slot.period) == slot.period - 1 {
+    prove run_at(slot, time + 1) == run_at(slot, time) + 1
+  } else {
+    prove run_at(slot, time + 1) == run_at(slot, time)
+  }
+}
+
+proof fn work_in_whole_periods(slot: Slot, time: Int, length: Int) {
+  require length % slot.period == 0
+  claim run_at(slot, time + length) == run_at(slot, time) + length / slot.period
+  claim work_by(slot, time + length) == work_by(slot, time) + length / slot.period * slot.duration
+}
+
+proof fn one_at_a_time(slots: [Slot], time: Int) {
+  require take_turns(slots), every slot in slots { slot.duration <= slot.period }
+  claim total_work_by(slots, time + 1) - total_work_by(slots, time)
+    <= if any slot in slots { is_running(slot, time) } { 1 } else { 0 }
+
+  if slots.last() is some(last) {
+    spec rest = slots[..slots.size - 1]
+    one_at_a_time(rest, time)
+    work_in_a_microsecond(last, time)
+    prove every slot in rest { not (is_running(slot, time) and is_running(last, time)) } by {
+      not_at(slot, last, Time { micros: time })
+    }
+  }
+}
+
+proof fn not_at(a: Slot, b: Slot, time: Time) {
+  require never_run_at_once(a, b)
+  claim not (is_running(a, time.micros) and is_running(b, time.micros))
+}
+
+proof fn work_takes_time(slots: [Slot], start: Int, length: Int) {
+  require length >= 0, take_turns(slots), every slot in slots { slot.duration <= slot.period }
+  claim total_work_by(slots, start + length) - total_work_by(slots, start) <= length
+
+  if length > 0 {
+    work_takes_time(slots, start, length - 1)
+    one_at_a_time(slots, start + length - 1)
+  }
+}
+
+proof fn apart_in_turns(a: Slot, b: Slot, beat: Length) {
+  require a.period % beat == 0, b.period % beat == 0
+  require a.duration <= (b.offset - a.offset).floor_mod(beat) <= beat - b.duration
+  claim never_run_at_once(a, b)
+
+  prove every time: Time {
+    not (is_running(a, time.micros) and is_running(b, time.micros))
+  } by {
+    spec into_a = (time.micros - a.offset).floor_mod(a.period)
+    spec into_b = (time.micros - b.offset).floor_mod(b.period)
+    spec beats =
+      run_at(a, time.micros) * (a.period / beat) - run_at(b, time.micros) * (b.period / beat)
+    prove b.offset - a.offset == into_a - into_b + beats * beat
+    prove (b.offset - a.offset).floor_mod(beat) == (into_a - into_b).floor_mod(beat)
+  }
+}
+
+// The slot as it looks once the windows are laid over each other.
+spec fn folded(slot: Slot, window: Length) -> Slot {
+  Slot { ..slot, period: slot.period.gcd(window) }
+}
+
+proof fn folded_take_turns(a: Slot, b: Slot, window: Length) {
+  require never_overlap(a, b), window % a.period.gcd(b.period) == 0
+  claim never_run_at_once(folded(a, window), folded(b, window))
+  claim a.duration <= folded(a, window).period and b.duration <= folded(b, window).period
+
+  timing.apart_in_every_beat(a, b)
+  apart_in_turns(folded(a, window), folded(b, window), a.period.gcd(b.period))
+}
+
+proof fn all_fit_in_window(plan: Plan, slots: [Slot], window: Length) {
+  require is_table(plan, slots), plan.jobs.size >= 2
+  require every job in plan.jobs { job.resource == plan.jobs[0].resource }
+  require every second in 0..slots.size, first in 0..second {
+    window % plan.jobs[first].period.gcd(plan.jobs[second].period) == 0
+  }
+
+  claim plan.jobs.sum(job => window / job.period.gcd(window) * job.duration) <= window
+
+  spec picture = slots.map(slot => folded(slot, window))
+  prove every second in 0..slots.size, first in 0..second {
+    never_run_at_once(picture[first], picture[second])
+      and picture[first].duration <= picture[first].period
+      and picture[second].duration <= picture[second].period
+  } by {
+    folded_take_turns(slots[first], slots[second], window)
+  }
+
+  prove never_run_at_once(picture[0], picture[1])
+  prove every index in 0..slots.size { picture[index].duration <= picture[index].period }
+  work_takes_time(picture, 0, window)
+  work_in_window(plan.jobs, picture, window)
+}
+
+proof fn work_in_window(jobs: [Job], picture: [Slot], window: Length) {
+  require picture.size == jobs.size,
+    every index, job in jobs {
+      picture[index].period == job.period.gcd(window) and picture[index].duration == job.duration
+    }
+
+  claim total_work_by(picture, window) - total_work_by(picture, 0)
+    == jobs.sum(job => window / job.period.gcd(window) * job.duration)
+
+  if picture.last() is some(last) {
+    work_in_window(jobs[..jobs.size - 1], picture[..jobs.size - 1], window)
+    work_in_whole_periods(last, 0, window)
+  }
+}
