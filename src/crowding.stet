@@ -5,17 +5,18 @@
 // group in which every pair is like that has to fit side by side into one window.
 import ./plan { Job, Plan }
 import ./shortage { Shortage }
+import ./timetable { has_no_table }
 import ./timing { Length }
 
 pub data Crowding { jobs: List<Size>, shortage: Shortage }
 
 pub fn find(plan: Plan) -> Crowding? {
-  crowded = try spot(plan)
-  if crowded.shortage is not :gaps(_, _, _)
-      and not crowded.shortage.is_true_of(plan.only(crowded.jobs)) {
-    panic("a shortage was miscounted")
+  claim if result is some(crowded) {
+    crowded.shortage.is_true_of(plan.only(crowded.jobs)) and has_no_table(plan.only(crowded.jobs))
   }
 
+  crowded = try spot(plan)
+  if not crowded.shortage.is_true_of(plan.only(crowded.jobs)) { panic("a shortage was miscounted") }
   crowded
 }
 
@@ -108,7 +109,7 @@ fn crowded_gaps(plan: Plan, jobs: [Size], window: Length) -> Crowding? {
     // Every run that's been counted is at least as long as this job's.
     room_for = cycle / window * (free / job.duration)
     if runs > room_for {
-      return Crowding { jobs: group.sorted(), shortage: :gaps(cycle, runs, room_for) }
+      return Crowding { jobs: group.sorted(), shortage: :gaps(window, cycle, runs, room_for) }
     }
   }
 

@@ -28,7 +28,7 @@ test "a resource can be full, but no more" {
 test "long runs need a gap each" {
   expect find(messages([(10, 1), (30, 5), (30, 5), (30, 5), (30, 4)])) is none
   expect find(messages([(10, 1), (30, 5), (30, 5), (30, 5), (30, 5), (30, 1)]))
-    == Crowding { jobs: [0, 1, 2, 3, 4], shortage: :gaps(30, 4, 3) }
+    == Crowding { jobs: [0, 1, 2, 3, 4], shortage: :gaps(10, 30, 4, 3) }
 }
 
 test "jobs that are short of gaps never have a table" {
@@ -39,7 +39,7 @@ test "jobs that are short of gaps never have a table" {
     plan = messages([(6, 1)] + slower)
     crowding = find(plan) else continue
     expect not model.has_table(plan.only(crowding.jobs))
-    if crowding.shortage is :gaps(_, _, _) { shortages += 1 }
+    if crowding.shortage is :gaps(_, _, _, _) { shortages += 1 }
   }
 
   expect shortages > 10

@@ -80,7 +80,7 @@ fn describe_reason(reason: Reason, part: Plan) -> Text {
       :period => "{part.jobs[crowding.jobs[0]].name} takes longer than its period.\n"
       :time(window, needed) =>
         "With these periods they have to share {window} us, but they need {needed} us.\n"
-      :gaps(cycle, runs, room_for) => "The slower ones run {runs} times in {cycle} us, "
+      :gaps(_, cycle, runs, room_for) => "The slower ones run {runs} times in {cycle} us, "
         + "but the gaps between the faster ones only hold {room_for} of those runs.\n"
     }
     :deadlines(needed) => {

@@ -4,12 +4,12 @@ part proofs/shortage
 import ./multiples { is_multiple, multiple_of_multiple }
 import ./plan { Job, Plan }
 import ./timetable { has_no_table, is_table, suits }
-import ./timing { Length, Slot, never_overlap }
+import ./timing { Length, Slot, end_of, never_overlap, start_of }
 
 pub type Shortage =
   | period  // One job takes longer than its period.
   | time(window: Length, needed: Int)
-  | gaps(cycle: Length, runs: Int, room_for: Int)
+  | gaps(window: Length, cycle: Length, runs: Int, room_for: Int)
 
 // Works the shortage's numbers out again, from all of the plan's jobs.
 pub fn Shortage.is_true_of(self, plan: Plan) -> Bool {
@@ -18,7 +18,7 @@ pub fn Shortage.is_true_of(self, plan: Plan) -> Bool {
   match self {
     :period => outlasts_period(plan)
     :time(window, needed) => overfills(plan, window, needed)
-    :gaps(_, _, _) => false
+    :gaps(window, cycle, runs, room_for) => lacks_gaps(plan, window, cycle, runs, room_for)
   }
 }
 
@@ -42,6 +42,34 @@ fn overfills(plan: Plan, window: Length, needed: Int) -> Bool {
   }
 
   needed > window
+}
+
+// The fast jobs are those that run in every window, and the runs are those of the slower ones.
+fn lacks_gaps(plan: Plan, window: Length, cycle: Length, runs: Int, room_for: Int) -> Bool {
+  claim if result { has_no_table(plan) }
+
+  jobs = plan.jobs
+  if not share_a_resource(jobs) or jobs.any(job => cycle % job.period != 0) { return false }
+
+  fence = jobs.find_where(job => job.period == window) else return false
+  shortest =
+    jobs.filter(job => window % job.period != 0).map(job => job.duration).min() else return false
+  free = window
+    - jobs.sum(job => if window % job.period == 0 { window / job.period * job.duration } else { 0 })
+  if runs != jobs.sum(job => if window % job.period == 0 { 0 } else { cycle / job.period }) {
+    return false
+  }
+
+  if room_for != cycle / window * (free / shortest) { return false }
+
+  prove every job in jobs { window % job.period == 0 or shortest <= job.duration }
+  prove every slots: List<Slot> {
+    if is_table(plan, slots) { runs <= room_for }
+  } by {
+    all_fit_in_gaps(plan, slots, fence, cycle, shortest)
+  }
+
+  runs > room_for
 }
 
 fn share_a_resource(jobs: [Job]) -> Bool { jobs.all(job => job.resource == jobs[0].resource) }

@@ -20,3 +20,16 @@ test "jobs that can take turns, or are on different resources, needn't share a w
   plan.jobs[1].resource = 1
   expect not Shortage.time(1000, 1200).is_true_of(plan)
 }
+
+test "a shortage of gaps has to have the right numbers" {
+  plan = messages([(10, 1), (30, 5), (30, 5), (30, 5), (30, 5)])
+  expect Shortage.gaps(10, 30, 4, 3).is_true_of(plan)
+  expect not Shortage.gaps(10, 30, 5, 3).is_true_of(plan)
+  expect not Shortage.gaps(10, 30, 4, 2).is_true_of(plan)
+}
+
+test "runs aren't short of gaps if one is shorter, or if no job fences the gaps off" {
+  expect not Shortage.gaps(10, 30, 4, 3)
+    .is_true_of(messages([(10, 1), (30, 5), (30, 5), (30, 5), (30, 4)]))
+  expect not Shortage.gaps(10, 30, 4, 3).is_true_of(messages([(30, 6), (30, 6), (30, 6), (30, 6)]))
+}

@@ -149,3 +149,151 @@ proof fn work_in_window(jobs: [Job], picture: [Slot], window: Length) {
     work_in_whole_periods(last, 0, window)
   }
 }
+
+spec fn fast_work(slots: [Slot], window: Length) -> Int {
+  slots.sum(slot => if window % slot.period == 0 {
+    window / slot.period * slot.duration
+  } else {
+    0
+  })
+}
+
+spec fn slow_runs_by(slots: [Slot], window: Length, time: Int) -> Int {
+  slots.sum(slot => if window % slot.period == 0 { 0 } else { run_at(slot, time) })
+}
+
+// The slower slots are at least this long, and none of them is running at `time`.
+spec fn are_fenced_at(slots: [Slot], window: Length, shortest: Length, time: Int) -> Bool {
+  every slot in slots {
+    window % slot.period == 0 or (shortest <= slot.duration and not is_running(slot, time))
+  }
+}
+
+proof fn whole_runs_between(slot: Slot, start: Int, end: Int, shortest: Length) {
+  require start <= end, shortest <= slot.duration
+  require not is_running(slot, start), not is_running(slot, end)
+  claim run_at(slot, start) <= run_at(slot, end)
+  claim (run_at(slot, end) - run_at(slot, start)) * shortest
+    <= work_by(slot, end) - work_by(slot, start)
+}
+
+proof fn work_between_fences(slots: [Slot], window: Length, shortest: Length, start: Int) {
+  require are_fenced_at(slots, window, shortest, start),
+    are_fenced_at(slots, window, shortest, start + window)
+  claim slow_runs_by(slots, window, start) <= slow_runs_by(slots, window, start + window)
+  claim fast_work(slots, window)
+      + (slow_runs_by(slots, window, start + window) - slow_runs_by(slots, window, start))
+        * shortest
+    <= total_work_by(slots, start + window) - total_work_by(slots, start)
+
+  if slots.last() is some(last) {
+    work_between_fences(slots[..slots.size - 1], window, shortest, start)
+    if window % last.period == 0 {
+      work_in_whole_periods(last, start, window)
+    } else {
+      whole_runs_between(last, start, start + window, shortest)
+    }
+  }
+}
+
+// No other job is running as the fence starts.
+proof fn fenced_off(slots: [Slot], fence: Size, shortest: Length, run: Int) {
+  require take_turns(slots), fence < slots.size
+  require every slot in slots {
+    slots[fence].period % slot.period == 0 or shortest <= slot.duration
+  }
+
+  claim are_fenced_at(slots, slots[fence].period, shortest, start_of(slots[fence], run))
+
+  spec time = Time { micros: start_of(slots[fence], run) }
+  prove is_running(slots[fence], time.micros)
+  prove every index in 0..slots.size {
+    if index != fence { not is_running(slots[index], time.micros) }
+  } by {
+    not_at(slots[min(index, fence)], slots[max(index, fence)], time)
+  }
+}
+
+proof fn runs_in_windows(slots: [Slot], fence: Size, shortest: Length, count: Int) {
+  require take_turns(slots), fence < slots.size, count >= 0
+  require every slot in slots { slot.duration <= slot.period }
+  require every slot in slots {
+    slots[fence].period % slot.period == 0 or shortest <= slot.duration
+  }
+
+  claim slow_runs_by(slots, slots[fence].period, start_of(slots[fence], count))
+      - slow_runs_by(slots, slots[fence].period, slots[fence].offset)
+    <= count * ((slots[fence].period - fast_work(slots, slots[fence].period)) / shortest)
+
+  if count > 0 {
+    spec window = slots[fence].period
+    spec start = start_of(slots[fence], count - 1)
+    runs_in_windows(slots, fence, shortest, count - 1)
+    fenced_off(slots, fence, shortest, count - 1)
+    fenced_off(slots, fence, shortest, count)
+    prove start_of(slots[fence], count) == start + window
+    work_between_fences(slots, window, shortest, start)
+    work_takes_time(slots, start, window)
+    prove slow_runs_by(slots, window, start + window) - slow_runs_by(slots, window, start)
+      <= (window - fast_work(slots, window)) / shortest
+  }
+}
+
+proof fn totals_of_jobs(jobs: [Job], slots: [Slot], window: Length, cycle: Length, start: Int) {
+  require slots.size == jobs.size,
+    every index, job in jobs {
+      slots[index].period == job.period
+        and slots[index].duration == job.duration
+        and cycle % job.period == 0
+    }
+
+  claim fast_work(slots, window) == jobs.sum(job => if window % job.period == 0 {
+    window / job.period * job.duration
+  } else {
+    0
+  })
+
+  claim slow_runs_by(slots, window, start + cycle) - slow_runs_by(slots, window, start)
+    == jobs.sum(job => if window % job.period == 0 { 0 } else { cycle / job.period })
+
+  if slots.last() is some(last) {
+    totals_of_jobs(jobs[..jobs.size - 1], slots[..jobs.size - 1], window, cycle, start)
+    work_in_whole_periods(last, start, cycle)
+  }
+}
+
+proof fn all_fit_in_gaps(plan: Plan, slots: [Slot], fence: Size, cycle: Length, shortest: Length) {
+  require is_table(plan, slots), fence < slots.size
+  require every job in plan.jobs {
+    job.resource == plan.jobs[0].resource
+      and cycle % job.period == 0
+      and (plan.jobs[fence].period % job.period == 0 or shortest <= job.duration)
+  }
+
+  spec window = plan.jobs[fence].period
+  claim plan.jobs.sum(job => if window % job.period == 0 { 0 } else { cycle / job.period })
+    <= cycle / window * (
+      (
+        window - plan.jobs.sum(job => if window % job.period == 0 {
+          window / job.period * job.duration
+        } else {
+          0
+        })
+      ) / shortest
+    )
+
+  prove every second in 0..slots.size, first in 0..second {
+    never_run_at_once(slots[first], slots[second])
+  } by {
+    timing.apart_in_every_beat(slots[first], slots[second])
+    apart_in_turns(slots[first], slots[second], slots[first].period.gcd(slots[second].period))
+  }
+
+  prove every index in 0..slots.size { slots[index].duration <= slots[index].period } by {
+    prove end_of(slots[index], 0) <= start_of(slots[index], 1)
+  }
+
+  runs_in_windows(slots, fence, shortest, cycle / window)
+  prove start_of(slots[fence], cycle / window) == slots[fence].offset + cycle
+  totals_of_jobs(plan.jobs, slots, window, cycle, slots[fence].offset)
+}
