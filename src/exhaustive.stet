@@ -5,7 +5,7 @@
 // choice that had a part in it.
 import ./budget { Budget }
 import ./plan { Plan }
-import ./push { Push, Route, to_clear }
+import ./push { Push, Route, past_each_other, to_clear }
 import ./timing { Length, Offset }
 
 // A choice allocates several lists, so it takes about as long as this many comparisons.
@@ -120,12 +120,10 @@ fn Search.next_choice(edit self, edit budget: Budget) -> Choice? {
       if other.resource != job.resource { continue }
 
       beat = job.period.gcd(other.period)
-      by = to_clear(@offsets[newest] - @offsets[earlier], job.duration, other.duration, beat)
-      if by == 0 { continue }
-
-      forward = Push { job: newest, past: earlier, by }
-      backward = Push { job: earlier, past: newest, by: job.duration + other.duration - by }
-      return @choice_among([forward, backward], none)
+      lead = @offsets[newest] - @offsets[earlier]
+      if to_clear(lead, job.duration, other.duration, beat) > 0 {
+        return @choice_among(past_each_other(@plan.jobs, newest, earlier, lead), none)
+      }
     }
 
     @settled += 1
@@ -138,7 +136,7 @@ fn Search.choice_among(self, pushes: [Push], chain: Size?) -> Choice {
   options = pushes.map(push => Bound {
     job: push.job,
     past: push.past,
-    gap: @offsets[push.job] - @offsets[push.past] + push.by,
+    gap: push.gap,
     choice: @choices.size,
   })
 

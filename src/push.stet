@@ -1,17 +1,67 @@
 // When offsets break a rule, these functions list the ways out. Every valid table takes at least
 // one of them, so a search can jump over all the offsets in between.
+part proofs/push
+
 import ./budget { Budget }
-import ./plan { Chain, Plan }
+import ./plan { Chain, Job, Plan }
 import ./timing { Length }
 
-// `job` has to start at least `by` later than it does now, relative to `past`.
-pub data Push { job: Size, past: Size, by: Int }
+// `job`'s offset has to be at least `past`'s plus `gap`, which is `by` more than it is now.
+pub data Push { job: Size, past: Size, gap: Int, by: Int }
+
+// Any offsets for a plan's jobs. They may be outside the jobs' periods.
+pub spec data Placement { offsets: List<Int> }
+
+pub spec fn Placement.of(self, job: Int) -> Int { @offsets.get(job) else 0 }
+
+pub spec fn Placement.takes(self, push: Push) -> Bool { @of(push.job) >= @of(push.past) + push.gap }
+
+pub spec fn Placement.keeps_apart(self, jobs: [Job], first: Size, second: Size) -> Bool {
+  opaque
+  if first >= jobs.size or second >= jobs.size { return false }
+
+  beat = jobs[first].period.gcd(jobs[second].period)
+  jobs[first].duration <= (@of(second) - @of(first)).floor_mod(beat) <= beat - jobs[second].duration
+}
 
 // Returns how much later a job has to start to clear another one, or 0 if they're apart. `lead` is
 // its offset minus the other's, and `beat` is the greatest common divisor of their periods.
 pub fn to_clear(lead: Int, duration: Length, other_duration: Length, beat: Length) -> Int {
   reach = (lead + duration - 1).floor_mod(beat)
   max(duration + other_duration - 1 - reach, 0)
+}
+
+// The ways out of an overlap: `job` starts after the other's run, or the other after its run.
+pub fn past_each_other(jobs: [Job], job: Size, other: Size, lead: Int) -> List<Push> {
+  claim every placement: Placement {
+    if placement.keeps_apart(jobs, other, job) {
+      any push in result { placement.takes(push) }
+    }
+  }
+
+  (duration, other_duration) = (jobs[job].duration, jobs[other].duration)
+  beat = jobs[other].period.gcd(jobs[job].period)
+  by = to_clear(lead, duration, other_duration, beat)
+  if by == 0 { panic("the jobs don't overlap") }
+
+  back = duration + other_duration - by
+  forward = Push { job, past: other, gap: lead + by, by }
+  backward = Push { job: other, past: job, gap: back - lead, by: back }
+  prove every placement: Placement {
+    if placement.keeps_apart(jobs, other, job) {
+      placement.takes(forward) or placement.takes(backward)
+    }
+  } by {
+    on_one_side(
+      placement.of(job) - placement.of(other),
+      (lead + duration - 1).floor_div(beat),
+      beat,
+      duration,
+      other_duration,
+    )
+  }
+
+  [forward, backward]
 }
 
 type Leg { job: Size, period: Length, duration: Int }
@@ -35,43 +85,104 @@ pub fn Route.new(plan: Plan, chain: Chain) -> Route {
   Route { legs, readings: cycle / legs[0].period, deadline: chain.deadline }
 }
 
+// Every reading arrives by the deadline.
+pub spec fn Placement.meets(self, route: Route) -> Bool {
+  opaque
+  every reading in 0..route.readings { route_delay(route.legs, self, reading) <= route.deadline }
+}
+
 // Returns the ways out for the first late reading, or an empty list if none is late. A step that
 // has no offset yet is taken to cause no wait, and nothing is late until the sensor has one.
 pub fn Route.pushes(self, offset_of: fn(Size) -> Int?, edit budget: Budget) -> List<Push> {
+  claim result.is_empty() or every placement: Placement {
+    if placement.meets(self) {
+      any push in result { placement.takes(push) }
+    }
+  }
+
   sensor = @legs[0]
   first_start = offset_of(sensor.job) else return []
   for reading in 0..@readings {
     budget.spend(@legs.size)
     start = first_start + reading * sensor.period
-    excess = @follow(start, offset_of, (_, _) => {}) - start - @deadline
-    if excess <= 0 { continue }
-
-    // Either some step catches the reading a run sooner, or the sensor reads later.
-    var pushes = List<Push>(), past = sensor.job
-    _ = @follow(start, offset_of, (leg, wait) => {
-      pushes.push(Push { job: leg.job, past, by: leg.period - wait })
-      past = leg.job
-    })
-
-    pushes.push(Push { job: sensor.job, past, by: excess })
-    return pushes
+    if @follow(start, offset_of) - start > @deadline {
+      return @ways_out(reading, first_start, offset_of)
+    }
   }
 
   []
 }
 
-// Returns when the reading that's taken at `start` arrives, and reports each wait on the way.
-fn Route.follow(self, start: Int, offset_of: fn(Size) -> Int?, on_wait: fn(Leg, Int)) -> Int {
+// Returns when the reading that's taken at `start` arrives.
+fn Route.follow(self, start: Int, offset_of: fn(Size) -> Int?) -> Int {
   var time = start + @legs[0].duration
   for leg in @legs[1..] {
+    if offset_of(leg.job) is some(offset) { time += (offset - time).floor_mod(leg.period) }
+    time += leg.duration
+  }
+
+  time
+}
+
+// Either some step catches the reading a run sooner, or the sensor reads later.
+fn Route.ways_out(self, reading: Int, first_start: Int, offset_of: fn(Size) -> Int?) -> List<Push> {
+  claim every placement: Placement {
+    if route_delay(@legs, placement, reading) <= @deadline {
+      any push in result { placement.takes(push) }
+    }
+  }
+
+  sensor = @legs[0]
+  start = first_start + reading * sensor.period
+  var pushes = List<Push>(), time = start + sensor.duration
+  var past = sensor.job, past_offset = first_start
+  prove every placement: Placement {
+    route_arrival(@legs[..1], placement, reading) == time + placement.of(past) - past_offset
+  } by {
+    sensor_has_no_wait(@legs[..1], placement, reading)
+  }
+
+  for position in 1..@legs.size {
+    // With no way out taken, the reading is as far behind `past` as it is now, or further.
+    invariant every placement: Placement {
+      (any push in pushes { placement.takes(push) })
+        or route_arrival(@legs[..position], placement, reading) - placement.of(past)
+          >= time - past_offset
+    }
+
+    leg = @legs[position]
     if offset_of(leg.job) is some(offset) {
       wait = (offset - time).floor_mod(leg.period)
-      on_wait(leg, wait)
+      by = leg.period - wait
+      push = Push { job: leg.job, past, gap: offset - past_offset + by, by }
+      prove every placement: Placement {
+        if route_arrival(@legs[..position], placement, reading) - placement.of(past)
+              >= time - past_offset
+            and not placement.takes(push) {
+          route_arrival(@legs[..position + 1], placement, reading) - placement.of(leg.job)
+            >= time + wait + leg.duration - offset
+        }
+      } by {
+        misses_earlier_run(
+          route_arrival(@legs[..position], placement, reading),
+          placement.of(leg.job),
+          time,
+          offset,
+          leg.period,
+        )
+        prove @legs[..position + 1][..position] == @legs[..position]
+      }
+
+      pushes.push(push)
+      past = leg.job
+      past_offset = offset
       time += wait
     }
 
     time += leg.duration
   }
 
-  time
+  excess = time - start - @deadline
+  pushes.push(Push { job: sensor.job, past, gap: first_start - past_offset + excess, by: excess })
+  pushes
 }

@@ -1,6 +1,5 @@
 import random
 import ./model
-import ./plan { Job }
 import ./timing { Slot }
 
 test "clearing a job skips no offset that's free" {
@@ -56,6 +55,7 @@ test "offsets that are in time have taken one of the ways out" {
     late = List.filled_by(4, _ => rng.below(12))
     good = List.filled_by(4, _ => rng.below(12))
     pushes = pushes_for(plan, late, slowest_reading(plan, good))
+    expect pushes.all(push => push.gap == late[push.job] - late[push.past] + push.by)
     expect pushes.is_empty()
       or pushes.any(
         push => good[push.job] - good[push.past] >= late[push.job] - late[push.past] + push.by
