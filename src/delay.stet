@@ -57,8 +57,8 @@ fn follow(steps: [Slot], start: Int) -> Int {
   time - start
 }
 
-proof fn delay_repeats(steps: [Slot], cycle: Length, run: Int) {
-  require steps.size > 0, every step in steps { cycle % step.period == 0 }
+pub proof fn delay_repeats(steps: [Slot], cycle: Int, run: Int) {
+  require cycle > 0, steps.size > 0, every step in steps { cycle % step.period == 0 }
   claim cycle / steps[0].period > 0
   claim delay_of(steps, run) == delay_of(steps, run.floor_mod(cycle / steps[0].period))
 
@@ -68,7 +68,7 @@ proof fn delay_repeats(steps: [Slot], cycle: Length, run: Int) {
   arrival_repeats(steps, cycle, start, cycles)
 }
 
-proof fn arrival_repeats(steps: [Slot], cycle: Length, time: Int, cycles: Int) {
+pub proof fn arrival_repeats(steps: [Slot], cycle: Int, time: Int, cycles: Int) {
   require every step in steps { cycle % step.period == 0 }
   claim arrival(steps, time + cycles * cycle) == arrival(steps, time) + cycles * cycle
 

@@ -54,6 +54,8 @@ pub fn Plan.cycle(self) -> Length { @cycle_of(@all_jobs()) }
 
 // The time after which these jobs all repeat.
 pub fn Plan.cycle_of(self, jobs: [Size]) -> Length {
+  claim every job in jobs { job < @jobs.size and result % @jobs[job].period == 0 }
+
   var cycle: Length = 1
   for job in jobs {
     cycle = timing.common_cycle(cycle, @jobs[job].period)

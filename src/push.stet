@@ -3,8 +3,11 @@
 part proofs/push
 
 import ./budget { Budget }
+import ./delay { arrival }
+import ./multiples { multiple_of_multiple, strides_to }
 import ./plan { Chain, Job, Plan }
-import ./timing { Length }
+import ./timetable { meets_deadline }
+import ./timing { Length, Slot, never_overlap }
 
 // `job`'s offset has to be at least `past`'s plus `gap`, which is `by` more than it is now.
 pub data Push { job: Size, past: Size, gap: Int, by: Int }
@@ -15,6 +18,15 @@ pub spec data Placement { offsets: List<Int> }
 pub spec fn Placement.of(self, job: Int) -> Int { @offsets.get(job) else 0 }
 
 pub spec fn Placement.takes(self, push: Push) -> Bool { @of(push.job) >= @of(push.past) + push.gap }
+
+// It's what these slots become if all of them start `shift` later.
+pub spec fn Placement.is_shifted(self, jobs: [Job], slots: [Slot], shift: Int) -> Bool {
+  slots.size == jobs.size and every index, job in jobs {
+    slots[index].period == job.period
+      and slots[index].duration == job.duration
+      and (@of(index) - slots[index].offset - shift) % job.period == 0
+  }
+}
 
 pub spec fn Placement.keeps_apart(self, jobs: [Job], first: Size, second: Size) -> Bool {
   opaque
@@ -64,7 +76,7 @@ pub fn past_each_other(jobs: [Job], job: Size, other: Size, lead: Int) -> List<P
   [forward, backward]
 }
 
-type Leg { job: Size, period: Length, duration: Int }
+type Leg { job: Size, period: Length, duration: Int, others_cycle: ProofOnly<Length> }
 
 // A chain in a form that has the same worst delay, and often far fewer readings to follow.
 pub type Route { legs: List<Leg>, readings: Int, deadline: Length }
@@ -72,17 +84,46 @@ pub type Route { legs: List<Leg>, readings: Int, deadline: Length }
 // A step's runs only line up with the other steps by the part of its period that it shares with
 // them. Some reading always has to wait out the whole of the rest, so that counts as duration.
 pub fn Route.new(plan: Plan, chain: Chain) -> Route {
+  claim result.stands_for(plan.jobs, chain)
+
   var legs = List<Leg>(), cycle: Length = 1
   for position, step in chain.steps {
+    invariant legs.size == position
+    invariant every earlier in 0..position {
+      is_leg_of(legs[earlier], plan.jobs, chain.steps, earlier)
+    }
+
     job = plan.jobs[step]
     others = chain.steps[..position] + chain.steps[position + 1..]
-    period = job.period.gcd(plan.cycle_of(others))
+    others_cycle = plan.cycle_of(others)
+    prove every other in 0..chain.steps.size {
+      if other != position {
+        chain.steps[other] == others[if other < position { other } else { other - 1 }]
+      }
+    }
+
+    prove repeats_without(others_cycle, plan.jobs, chain.steps, position)
+    period = job.period.gcd(others_cycle)
     wait = if position == 0 { 0 } else { job.period - period }
-    legs.push(Leg { job: step, period, duration: job.duration + wait })
+    legs.push(Leg {
+      job: step,
+      period,
+      duration: job.duration + wait,
+      others_cycle: proof_only(others_cycle),
+    })
+
     cycle = timing.common_cycle(cycle, period) else panic("it divides the plan's cycle")
   }
 
   Route { legs, readings: cycle / legs[0].period, deadline: chain.deadline }
+}
+
+pub spec fn Route.stands_for(self, jobs: [Job], chain: Chain) -> Bool {
+  opaque
+  @deadline == chain.deadline
+    and @legs.size == chain.steps.size
+    and @legs.size > 0
+    and every position, leg in @legs { is_leg_of(leg, jobs, chain.steps, position) }
 }
 
 // Every reading arrives by the deadline.
