@@ -1,27 +1,54 @@
 // Narrows a conflict down to what the engineer has to look at, and says why it's one.
 import ./budget { Budget }
 import ./crowding { Crowding }
-import ./plan { Plan }
+import ./inclusion { includes }
+import ./plan { Chain, Plan }
 import ./search
-import ./timing { max_time }
+import ./timetable { has_no_table, is_table }
+import ./timing { Length, Slot, max_time }
 
-pub data Conflict {
-  part: Plan,
-  is_minimal: Bool,  // Without any one of its jobs or chains, a table was found for the rest.
-  reason: Reason,
+pub type Conflict {
+  pub readonly part: Plan,
+  pub readonly is_minimal: Bool,  // Without any one of its jobs or chains, the rest had a table.
+  pub readonly reason: Reason,
 }
+  claim has_no_table(@part)
+  claim if @reason is :deadlines(needed) { are_needed(needed, @part) }
 
 pub type Reason =
   | crowded(Crowding)
   | deadlines(needed: List<Int>)  // For each chain, a deadline that nothing shorter could replace.
   | no_offsets
 
-// `found` is a part of `plan` that has no table.
+pub spec fn are_needed(deadlines: [Int], part: Plan) -> Bool {
+  deadlines.size == part.chains.size
+    and every chain, deadline in deadlines { is_needed(deadline, part, chain) }
+}
+
+// With no other change, no shorter deadline for this chain gives a table.
+pub spec fn is_needed(deadline: Int, part: Plan, chain: Int) -> Bool {
+  opaque
+  every shorter: Length {
+    if shorter < deadline { has_no_table(if_due_in(shorter, part, chain)) }
+  }
+}
+
+pub spec fn if_due_in(deadline: Length, part: Plan, chain: Int) -> Plan {
+  original = part.chains.get(chain) else return part
+  Plan { ..part, chains: part.chains.with_item_at(chain, Chain { ..original, deadline }) }
+}
+
+// `found` is a part of `plan`.
 pub fn explain(plan: Plan, found: Plan, edit budget: Budget) -> Conflict {
+  proved require has_no_table(found)
+  claim includes(plan, result.part) and has_no_table(plan)
+
   var part = in_order_of(plan, found), is_minimal = true
   var untried =
     part.jobs.map(job => Line.job(job.name)) + part.chains.map(chain => Line.chain(chain.name))
   while not budget.is_spent() and untried.pop() is some(line) {
+    invariant has_no_table(part)
+
     rest = without(part, line) else continue
     match budget.lend(
       budget.left / (untried.size + 2),
@@ -32,6 +59,8 @@ pub fn explain(plan: Plan, found: Plan, edit budget: Budget) -> Conflict {
       :unknown(_) => is_minimal = false
     }
   }
+
+  if not includes(plan, part) { panic("a conflict has a line that isn't the plan's") }
 
   Conflict {
     part,
@@ -59,14 +88,22 @@ fn without(part: Plan, line: Line) -> Plan? {
 }
 
 fn in_order_of(plan: Plan, part: Plan) -> Plan {
+  claim if has_no_table(part) { has_no_table(result) }
+
   job_names = Set.of(part.jobs.map(job => job.name))
   chain_names = Set.of(part.chains.map(chain => chain.name))
-  Plan { ..plan, chains: plan.chains.filter(chain => chain_names.has(chain.name)) }.only(
-    plan.all_jobs().filter(job => job_names.has(plan.jobs[job].name))
-  )
+  chains = plan.chains.filter(chain => chain_names.has(chain.name))
+  jobs = plan.all_jobs().filter(job => job_names.has(plan.jobs[job].name))
+  ordered = Plan { ..plan, chains }.only(jobs)
+  if not includes(ordered, part) { panic("a conflict lost a line as it was put in order") }
+  ordered
 }
 
 fn reason_for(part: Plan, edit budget: Budget) -> Reason {
+  proved require has_no_table(part)
+  claim if result is :deadlines(needed) { are_needed(needed, part) }
+  claim if result is :no_offsets { part.chains.is_empty() }
+
   if crowding.find(part) is some(crowded) { return :crowded(crowded) }
   if part.chains.is_empty() { return :no_offsets }
 
@@ -79,21 +116,44 @@ fn reason_for(part: Plan, edit budget: Budget) -> Reason {
   )
 }
 
-// Every deadline below the result was shown to leave the conflict as it is.
 fn least_deadline(part: Plan, chain: Size, edit budget: Budget) -> Int {
+  proved require has_no_table(part)
+  claim is_needed(result, part, chain)
+
   // No reading waits a whole period at any step, so any table meets this deadline.
   always_met =
     part.chains[chain].steps.sum(step => part.jobs[step].period + part.jobs[step].duration)
 
   var trial = part
-  var too_short = Int(part.chains[chain].deadline)
+  var too_short = part.chains[chain].deadline
   var enough = min(always_met, max_time + 1)
   while enough - too_short > 1 {
+    invariant has_no_table(if_due_in(too_short, part, chain))
+    invariant trial.jobs == part.jobs and trial.chains.size == part.chains.size
+    invariant trial == if_due_in(trial.chains[chain].deadline, part, chain)
+
     middle = (too_short + enough) / 2
     trial.chains[chain].deadline = middle
     verdict = budget.lend(budget.left / 4, (edit share) => search.decide(trial, edit share))
-    if verdict is :impossible(_) { too_short = middle } else { enough = middle }
+    if verdict is :impossible(found) {
+      if not includes(trial, found) { panic("a conflict has a line that isn't the plan's") }
+      too_short = middle
+    } else {
+      enough = middle
+    }
   }
 
+  proof shorter_is_no_better(too_short, part, chain)
   too_short + 1
+}
+
+proof fn shorter_is_no_better(too_short: Length, part: Plan, chain: Size) {
+  require has_no_table(if_due_in(too_short, part, chain))
+  claim is_needed(too_short + 1, part, chain)
+
+  prove every shorter: Length, slots: List<Slot> {
+    if shorter <= too_short and is_table(if_due_in(shorter, part, chain), slots) {
+      is_table(if_due_in(too_short, part, chain), slots)
+    }
+  }
 }

@@ -77,11 +77,38 @@ pub fn Plan.chains_by_job(self) -> List<List<Size>> {
 
 // A plan of just these jobs, in this order, with the chains that need no others.
 pub fn Plan.only(self, jobs: [Size]) -> Plan {
+  claim result.has_all_of(self, jobs)
+
   var position = Map<Size, Size>()
-  for index, job in jobs { position[job] = index }
+  for index, job in jobs {
+    invariant every earlier in 0..index { position.has(jobs[earlier]) }
+    invariant every placed, at in position { at < jobs.size and jobs[at] == placed }
+
+    position[job] = index
+  }
 
   chains = @chains
     .filter(chain => chain.steps.all(step => position.has(step)))
     .map(chain => Chain { ..chain, steps: chain.steps.filter_map(step => position.get(step)) })
   Plan { resources: @resources, jobs: jobs.map(job => @jobs[job]), chains }
+}
+
+// Its jobs are those at these positions in `whole`, and it has each chain that needs no others.
+pub spec fn Plan.has_all_of(self, whole: Plan, jobs: [Size]) -> Bool {
+  @takes_jobs_from(whole, jobs) and every chain in whole.chains {
+    if every step in chain.steps { jobs.has(step) } {
+      any own in @chains { own.is_renumbered(chain, jobs) }
+    }
+  }
+}
+
+pub spec fn Plan.takes_jobs_from(self, whole: Plan, jobs: [Size]) -> Bool {
+  @jobs.size == jobs.size and every index, job in jobs { whole.jobs.get(job) == @jobs[index] }
+}
+
+// It's `original`, in a plan of just these jobs.
+pub spec fn Chain.is_renumbered(self, original: Chain, jobs: [Size]) -> Bool {
+  @deadline == original.deadline
+    and @steps.size == original.steps.size
+    and every index, step in @steps { jobs.get(step) == original.steps[index] }
 }

@@ -4,6 +4,7 @@ import ./crowding
 import ./exhaustive
 import ./plan { Plan }
 import ./repair { Repair }
+import ./timetable { has_no_table }
 import ./timing { Offset }
 
 pub type Verdict =
@@ -14,6 +15,8 @@ pub type Verdict =
 // The two searches take turns that grow longer. The quick one shows where the trouble is, and the
 // exhaustive one starts there.
 pub fn decide(plan: Plan, edit budget: Budget) -> Verdict {
+  claim if result is :impossible(part) { has_no_table(part) }
+
   budget.spend(plan.jobs.size * plan.jobs.size)
   if crowding.find(plan) is some(crowded) { return :impossible(plan.only(crowded.jobs)) }
 

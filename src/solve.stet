@@ -2,10 +2,11 @@
 import ./budget { Budget }
 import ./conflict { Conflict }
 import ./crowding
+import ./inclusion { includes }
 import ./plan { Chain, Plan }
 import ./room
 import ./search
-import ./timetable { Timetable }
+import ./timetable { Timetable, has_no_table }
 import ./timing { Offset }
 
 // Each unit is roughly a second's work.
@@ -28,6 +29,9 @@ pub fn solve(plan: Plan, effort: Effort) -> Answer {
       and table.plan.jobs.size >= plan.jobs.size
       and table.plan.jobs[..plan.jobs.size] == plan.jobs
   }
+
+  // A conflict is made of the plan's own lines, and so the plan has no table either.
+  claim if result is :conflict(found) { includes(plan, found.part) and has_no_table(plan) }
 
   var budget = Budget { left: effort * steps_per_effort }
   for chain in plan.chains {
