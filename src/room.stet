@@ -1,8 +1,10 @@
 // Leaves room for later additions, by fitting spare slots into a table like any other job.
 import ./budget { Budget }
+import ./multiples
 import ./plan { Job, Plan, spare_name }
 import ./repair { Repair }
-import ./timing { Length, Offset }
+import ./timetable { Timetable, has_no_table, is_table, meets_deadline, suits }
+import ./timing { Length, Offset, Slot, never_overlap }
 
 // An attempt that hasn't worked after this many steps for each job seldom does.
 const steps_per_job = 20_000
@@ -62,5 +64,72 @@ fn lengthen(edit table: Repair, take spares: List<Spare>, most_steps: Int, edit 
         spare.too_long = duration
       }
     }
+  }
+}
+
+// A later job can take a spare slot if it's no longer, and runs in some of the slot's periods.
+pub spec fn fits_in(job: Job, spare: Job) -> Bool {
+  spare.kind == :spare
+    and job.resource == spare.resource
+    and job.fixed is none
+    and job.period % spare.period == 0
+    and job.duration <= spare.duration
+}
+
+// `later` has a new job in place of any of the spare slots, and every other offset fixed.
+pub spec fn fills_spares_of(later: Plan, table: Timetable) -> Bool {
+  later.chains == table.plan.chains
+    and later.jobs.size == table.slots.size
+    and every index, job in later.jobs {
+      job == Job { ..table.plan.jobs[index], fixed: table.slots[index].offset }
+        or (fits_in(job, table.plan.jobs[index]) and every chain in later.chains {
+          every step in chain.steps { step != index }
+        })
+    }
+}
+
+// All of the room can be used at once, and nothing has to move.
+pub proof fn spares_can_be_filled(table: Timetable, later: Plan) {
+  require fills_spares_of(later, table)
+  claim not has_no_table(later)
+
+  spec slots =
+    range_list(0, later.jobs.size).map(job => later.jobs[job].slot(table.slots[job].offset))
+  timetable.every_timetable_is_a_table(table)
+  prove every index in 0..slots.size { is_within(slots[index], table.slots[index]) }
+  prove every index, job in later.jobs { suits(slots[index], job) } by {
+    prove timing.end_of(table.slots[index], 0) <= timing.start_of(table.slots[index], 1)
+  }
+
+  prove every first in 0..slots.size, second in 0..slots.size {
+    if never_overlap(table.slots[first], table.slots[second]) {
+      never_overlap(slots[first], slots[second])
+    }
+  } by {
+    less_still_apart(slots[first], slots[second], table.slots[first], table.slots[second])
+  }
+
+  prove every chain in later.chains { meets_deadline(chain, slots) } by {
+    prove chain.steps.map(step => slots[step]) == chain.steps.map(step => table.slots[step])
+  }
+
+  prove is_table(later, slots)
+}
+
+spec fn is_within(slot: Slot, room: Slot) -> Bool {
+  slot.offset == room.offset and slot.period % room.period == 0 and slot.duration <= room.duration
+}
+
+proof fn less_still_apart(a: Slot, b: Slot, room_a: Slot, room_b: Slot) {
+  require is_within(a, room_a), is_within(b, room_b), never_overlap(room_a, room_b)
+  claim never_overlap(a, b)
+
+  spec beat = room_a.period.gcd(room_b.period)
+  timing.apart_in_every_beat(room_a, room_b)
+  multiples.multiple_of_multiple(a.period, room_a.period, beat)
+  multiples.multiple_of_multiple(b.period, room_b.period, beat)
+  prove every m: Int, n: Int {
+    (timing.start_of(b, n) - timing.start_of(a, m)).floor_mod(beat)
+      == (b.offset - a.offset).floor_mod(beat)
   }
 }
