@@ -9,7 +9,7 @@ type Mistake { message: Text }
 
 type Parser { plan: Plan = Plan {}, job_named: Map<Text, Size> = Map(), cycle: Length = 1 }
 
-pub fn parse(text: Str) -> Plan {
+pub fn parse(text: Str) -> Plan uses nothing {
   var parser = Parser {}
   for index, line in text.lines() {
     parser.add_line(line) catch mistake {

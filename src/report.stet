@@ -6,7 +6,7 @@ import ./plan { Chain, Job, Plan, network }
 import ./solve { Answer }
 import ./timetable { Timetable }
 
-pub fn describe(answer: Answer) -> Text {
+pub fn describe(answer: Answer) -> Text uses nothing {
   match answer {
     :table(table) => describe_table(table)
     :conflict(conflict) => describe_conflict(conflict)
@@ -97,7 +97,7 @@ fn describe_reason(reason: Reason, part: Plan) -> Text {
 }
 
 // Writes the plan with every offset fixed, so that what's added to it later moves nothing.
-pub fn pinned_plan(table: Timetable) -> Text {
+pub fn pinned_plan(table: Timetable) -> Text uses nothing {
   claim parse(result) returns pinned and pins(pinned, table)
 
   var fixed = table.plan

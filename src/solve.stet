@@ -21,7 +21,8 @@ pub type Answer =
   | undecided(hardest: Plan)
   | too_many_readings(chain: Text, readings: Int)
 
-pub fn solve(plan: Plan, effort: Effort) -> Answer {
+// It may use no clock, random source or file, so the same plan always gives the same answer.
+pub fn solve(plan: Plan, effort: Effort) -> Answer uses nothing {
   // A table is for the plan that was asked for. Spare slots can only come after its jobs.
   claim if result is :table(table) {
     table.plan.resources == plan.resources
