@@ -102,6 +102,7 @@ fn in_order_of(plan: Plan, part: Plan) -> Plan {
 fn reason_for(part: Plan, edit budget: Budget) -> Reason {
   proved require has_no_table(part)
   claim if result is :deadlines(needed) { are_needed(needed, part) }
+  claim if result is :crowded(crowded) { crowded.shortage.is_true_of(part.only(crowded.jobs)) }
   claim if result is :no_offsets { part.chains.is_empty() }
 
   if crowding.find(part) is some(crowded) { return :crowded(crowded) }

@@ -6,19 +6,19 @@ import ./timing { Slot }
 // The lines may be in any order.
 pub fn includes(whole: Plan, part: Plan) -> Bool {
   claim if result {
-    part.resources == whole.resources and every job in part.jobs { whole.jobs.has(job) }
+    any positions: List<Size> { is_part(part, whole, positions) }
   }
 
   claim if result and has_no_table(part) { has_no_table(whole) }
 
   named = Map.of(whole.all_jobs(), job => (whole.jobs[job].name, job))
-  positions = part.jobs.filter_map(job => named.get(job.name))
-  if not is_copied(part, whole, positions) { return false }
+  found = part.jobs.filter_map(job => named.get(job.name))
+  if not is_copied(part, whole, found) { return false }
 
   prove every slots: List<Slot> {
     if is_table(whole, slots) { not has_no_table(part) }
   } by {
-    part_of_a_table(part, whole, positions, slots)
+    part_of_a_table(part, whole, found, slots)
   }
 
   true
@@ -57,8 +57,9 @@ fn is_copied(part: Plan, whole: Plan, positions: [Size]) -> Bool {
   true
 }
 
-spec fn is_part(part: Plan, whole: Plan, positions: [Size]) -> Bool {
-  part.takes_jobs_from(whole, positions)
+pub spec fn is_part(part: Plan, whole: Plan, positions: [Size]) -> Bool {
+  part.resources == whole.resources
+    and part.takes_jobs_from(whole, positions)
     and (every second in 0..positions.size, first in 0..second {
       positions[first] != positions[second]
     })

@@ -108,7 +108,8 @@ pub spec fn Plan.takes_jobs_from(self, whole: Plan, jobs: [Size]) -> Bool {
 
 // It's `original`, in a plan of just these jobs.
 pub spec fn Chain.is_renumbered(self, original: Chain, jobs: [Size]) -> Bool {
-  @deadline == original.deadline
+  @name == original.name
+    and @deadline == original.deadline
     and @steps.size == original.steps.size
     and every index, step in @steps { jobs.get(step) == original.steps[index] }
 }
