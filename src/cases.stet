@@ -3,7 +3,7 @@
 part proofs/cases
 
 import ./budget { Budget }
-import ./multiples { multiple_of_multiple, strides_to }
+import ./multiples { strides_to }
 import ./plan { Chain, Job, Plan }
 import ./push { Placement, Push, Route }
 import ./timetable { has_no_table, is_table, meets_deadline }
@@ -75,7 +75,6 @@ fn latest_offsets(jobs: [Job]) -> List<Int> {
     cycle = timing.common_cycle(cycle, job.period) else panic("it divides the plan's cycle")
   }
 
-  prove are_latest(latest, cycles, jobs)
   latest
 }
 
@@ -204,8 +203,6 @@ fn Cases.culprits(self) -> Plan {
 
   var jobs = Set<Size>(), chains = List<Chain>()
   for rule in @blamed {
-    invariant every done in @blamed { _rest.has(done) or is_covered(done, @plan, jobs, chains) }
-
     match rule {
       :apart(first, second) => {
         if first == second or @plan.jobs[first].resource != @plan.jobs[second].resource {

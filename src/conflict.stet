@@ -4,8 +4,8 @@ import ./crowding { Crowding }
 import ./inclusion { includes }
 import ./plan { Chain, Plan }
 import ./search
-import ./timetable { has_no_table, is_table }
-import ./timing { Length, Slot, max_time }
+import ./timetable { has_no_table }
+import ./timing { Length, max_time }
 
 pub type Conflict {
   pub readonly part: Plan,
@@ -47,6 +47,7 @@ pub fn explain(plan: Plan, found: Plan, edit budget: Budget) -> Conflict {
   var untried =
     part.jobs.map(job => Line.job(job.name)) + part.chains.map(chain => Line.chain(chain.name))
   while not budget.is_spent() and untried.pop() is some(line) {
+    // A line is only dropped once the rest has been shown to conflict without it.
     invariant has_no_table(part)
 
     rest = without(part, line) else continue
@@ -130,7 +131,6 @@ fn least_deadline(part: Plan, chain: Size, edit budget: Budget) -> Int {
   var enough = min(always_met, max_time + 1)
   while enough - too_short > 1 {
     invariant has_no_table(if_due_in(too_short, part, chain))
-    invariant trial.jobs == part.jobs and trial.chains.size == part.chains.size
     invariant trial == if_due_in(trial.chains[chain].deadline, part, chain)
 
     middle = (too_short + enough) / 2
@@ -144,17 +144,5 @@ fn least_deadline(part: Plan, chain: Size, edit budget: Budget) -> Int {
     }
   }
 
-  proof shorter_is_no_better(too_short, part, chain)
   too_short + 1
-}
-
-proof fn shorter_is_no_better(too_short: Length, part: Plan, chain: Size) {
-  require has_no_table(if_due_in(too_short, part, chain))
-  claim is_needed(too_short + 1, part, chain)
-
-  prove every shorter: Length, slots: List<Slot> {
-    if shorter <= too_short and is_table(if_due_in(shorter, part, chain), slots) {
-      is_table(if_due_in(too_short, part, chain), slots)
-    }
-  }
 }

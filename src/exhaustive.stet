@@ -24,9 +24,7 @@ pub fn search(plan: Plan, order: [Size], edit budget: Budget) -> Finding {
   claim if result is :impossible(part) { has_no_table(part) }
 
   if plan.jobs.find_where(job => job.duration > job.period) is some(job) {
-    part = plan.only([job])
-    prove part.jobs[0].duration > part.jobs[0].period
-    return :impossible(part)
+    return :impossible(plan.only([job]))
   }
 
   fixed_first = order.sorted_by(job => plan.jobs[job].fixed is none)

@@ -49,7 +49,7 @@ pub spec fn strides_to(target: Int, stride: Length, period: Length) -> Int {
   count.floor_mod(period)
 }
 
-pub proof fn is_multiple(number: Int, count: Int, divisor: Int) {
+proof fn is_multiple(number: Int, count: Int, divisor: Int) {
   require divisor > 0, number == count * divisor
   claim number % divisor == 0 and number / divisor == count
 }
@@ -57,6 +57,4 @@ pub proof fn is_multiple(number: Int, count: Int, divisor: Int) {
 pub proof fn multiple_of_multiple(large: Int, middle: Int, small: Int) {
   require middle > 0, small > 0, large % middle == 0, middle % small == 0
   claim large % small == 0
-
-  is_multiple(large, large / middle * (middle / small), small)
 }

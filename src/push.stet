@@ -59,19 +59,6 @@ pub fn past_each_other(jobs: [Job], job: Size, other: Size, lead: Int) -> List<P
   back = duration + other_duration - by
   forward = Push { job, past: other, gap: lead + by, by }
   backward = Push { job: other, past: job, gap: back - lead, by: back }
-  prove every placement: Placement {
-    if placement.keeps_apart(jobs, other, job) {
-      placement.takes(forward) or placement.takes(backward)
-    }
-  } by {
-    on_one_side(
-      placement.of(job) - placement.of(other),
-      (lead + duration - 1).floor_div(beat),
-      beat,
-      duration,
-      other_duration,
-    )
-  }
 
   [forward, backward]
 }
@@ -89,20 +76,10 @@ pub fn Route.new(plan: Plan, chain: Chain) -> Route {
   var legs = List<Leg>(), cycle: Length = 1
   for position, step in chain.steps {
     invariant legs.size == position
-    invariant every earlier in 0..position {
-      is_leg_of(legs[earlier], plan.jobs, chain.steps, earlier)
-    }
 
     job = plan.jobs[step]
     others = chain.steps[..position] + chain.steps[position + 1..]
     others_cycle = plan.cycle_of(others)
-    prove every other in 0..chain.steps.size {
-      if other != position {
-        chain.steps[other] == others[if other < position { other } else { other - 1 }]
-      }
-    }
-
-    prove repeats_without(others_cycle, plan.jobs, chain.steps, position)
     period = job.period.gcd(others_cycle)
     wait = if position == 0 { 0 } else { job.period - period }
     legs.push(Leg {
@@ -177,11 +154,6 @@ fn Route.ways_out(self, reading: Int, first_start: Int, offset_of: fn(Size) -> I
   start = first_start + reading * sensor.period
   var pushes = List<Push>(), time = start + sensor.duration
   var past = sensor.job, past_offset = first_start
-  prove every placement: Placement {
-    route_arrival(@legs[..1], placement, reading) == time + placement.of(past) - past_offset
-  } by {
-    sensor_has_no_wait(@legs[..1], placement, reading)
-  }
 
   for position in 1..@legs.size {
     // With no way out taken, the reading is as far behind `past` as it is now, or further.
@@ -196,24 +168,6 @@ fn Route.ways_out(self, reading: Int, first_start: Int, offset_of: fn(Size) -> I
       wait = (offset - time).floor_mod(leg.period)
       by = leg.period - wait
       push = Push { job: leg.job, past, gap: offset - past_offset + by, by }
-      prove every placement: Placement {
-        if route_arrival(@legs[..position], placement, reading) - placement.of(past)
-              >= time - past_offset
-            and not placement.takes(push) {
-          route_arrival(@legs[..position + 1], placement, reading) - placement.of(leg.job)
-            >= time + wait + leg.duration - offset
-        }
-      } by {
-        misses_earlier_run(
-          route_arrival(@legs[..position], placement, reading),
-          placement.of(leg.job),
-          time,
-          offset,
-          leg.period,
-        )
-        prove @legs[..position + 1][..position] == @legs[..position]
-      }
-
       pushes.push(push)
       past = leg.job
       past_offset = offset

@@ -1,6 +1,5 @@
 // Leaves room for later additions, by fitting spare slots into a table like any other job.
 import ./budget { Budget }
-import ./multiples
 import ./plan { Job, Plan, spare_name }
 import ./repair { Repair }
 import ./timetable { Timetable, has_no_table, is_table, meets_deadline, suits }
@@ -97,9 +96,7 @@ pub proof fn spares_can_be_filled(table: Timetable, later: Plan) {
     range_list(0, later.jobs.size).map(job => later.jobs[job].slot(table.slots[job].offset))
   timetable.every_timetable_is_a_table(table)
   prove every index in 0..slots.size { is_within(slots[index], table.slots[index]) }
-  prove every index, job in later.jobs { suits(slots[index], job) } by {
-    prove timing.end_of(table.slots[index], 0) <= timing.start_of(table.slots[index], 1)
-  }
+  prove every index, job in later.jobs { suits(slots[index], job) }
 
   prove every first in 0..slots.size, second in 0..slots.size {
     if never_overlap(table.slots[first], table.slots[second]) {
@@ -126,8 +123,6 @@ proof fn less_still_apart(a: Slot, b: Slot, room_a: Slot, room_b: Slot) {
 
   spec beat = room_a.period.gcd(room_b.period)
   timing.apart_in_every_beat(room_a, room_b)
-  multiples.multiple_of_multiple(a.period, room_a.period, beat)
-  multiples.multiple_of_multiple(b.period, room_b.period, beat)
   prove every m: Int, n: Int {
     (timing.start_of(b, n) - timing.start_of(a, m)).floor_mod(beat)
       == (b.offset - a.offset).floor_mod(beat)

@@ -1,10 +1,9 @@
 // The quick reasons why some jobs have no table, and a check that such a reason is right.
 part proofs/shortage
 
-import ./multiples { is_multiple, multiple_of_multiple }
 import ./plan { Job, Plan }
-import ./timetable { has_no_table, is_table, suits }
-import ./timing { Length, Slot, end_of, never_overlap, start_of }
+import ./timetable { has_no_table, is_table }
+import ./timing { Length, Slot, never_overlap, start_of }
 
 pub type Shortage =
   | period  // One job takes longer than its period.
@@ -62,7 +61,6 @@ fn lacks_gaps(plan: Plan, window: Length, cycle: Length, runs: Int, room_for: In
 
   if room_for != cycle / window * (free / shortest) { return false }
 
-  prove every job in jobs { window % job.period == 0 or shortest <= job.duration }
   prove every slots: List<Slot> {
     if is_table(plan, slots) { runs <= room_for }
   } by {

@@ -1,5 +1,5 @@
 // The arithmetic of work that repeats forever. All times are whole microseconds.
-import ./multiples { is_multiple, strides_to }
+import ./multiples { strides_to }
 
 // About 31 years, which leaves room to add and multiply times in 64 bits.
 pub const max_time = 1_000_000_000_000_000
@@ -63,11 +63,7 @@ proof fn some_runs_start_at(a: Slot, b: Slot, distance: Int) {
   claim a.duration <= distance or distance <= -b.duration
 
   spec target = distance - b.offset + a.offset
-  prove b.period.gcd(a.period) == a.period.gcd(b.period)
   spec n = strides_to(target, b.period, a.period)
   spec m = (n * b.period - target) / a.period
-  prove m * a.period == n * b.period - target
-  prove -3 * max_time <= m <= 4 * max_time
   prove start_of(b, n) - start_of(a, m) == distance
-  prove end_of(a, m) <= start_of(b, n) or end_of(b, n) <= start_of(a, m)
 }

@@ -135,13 +135,6 @@ proof fn later_shifts_move_nothing(
 
   if count > index + 1 {
     later_shifts_move_nothing(jobs, latest, cycles, slots, index, count - 1)
-    if jobs[count - 1].fixed is none {
-      multiple_of_multiple(
-        shift_for(jobs, cycles, slots, count) - shift_for(jobs, cycles, slots, count - 1),
-        cycles[count - 1],
-        jobs[index].period,
-      )
-    }
   }
 }
 
@@ -295,6 +288,4 @@ proof fn shifted_is_candidate(cases: Cases, cycles: [Length], slots: [Slot]) {
       )
     }
   }
-
-  prove is_candidate(moved, jobs, cases.latest, cases.routes, cases.blamed)
 }

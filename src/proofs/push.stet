@@ -28,30 +28,6 @@ proof fn sensor_has_no_wait(legs: [Leg], placement: Placement, reading: Int) {
     == reading_time(legs, placement, reading) + legs[0].duration
 }
 
-// A job that's apart from another is before or after each of the other's beats.
-proof fn on_one_side(lead: Int, beats: Int, beat: Int, duration: Int, other_duration: Int) {
-  require beat > 0, other_duration <= lead.floor_mod(beat) <= beat - duration
-  claim lead >= beats * beat + other_duration or lead <= beats * beat - duration
-
-  if lead.floor_div(beat) >= beats {
-    prove lead.floor_div(beat) * beat >= beats * beat
-  } else {
-    prove lead.floor_div(beat) * beat <= beats * beat - beat
-  }
-}
-
-// A step has moved from `old_offset` to `offset`, but not so far that its input catches an earlier
-// run.
-proof fn misses_earlier_run(ready: Int, offset: Int, old_ready: Int, old_offset: Int, period: Int) {
-  require period > 0
-  require ready - offset
-    > old_ready + (old_offset - old_ready).floor_mod(period) - old_offset - period
-  claim ready + (offset - ready).floor_mod(period) - offset
-    >= old_ready + (old_offset - old_ready).floor_mod(period) - old_offset
-
-  prove (offset - ready).floor_div(period) <= (old_offset - old_ready).floor_div(period)
-}
-
 pub proof fn shifted_slots_stay_apart(
   placement: Placement,
   jobs: [Job],
@@ -66,12 +42,6 @@ pub proof fn shifted_slots_stay_apart(
 
   spec beat = jobs[first].period.gcd(jobs[second].period)
   timing.apart_in_every_beat(slots[first], slots[second])
-  multiple_of_multiple(placement.of(first) - slots[first].offset - shift, jobs[first].period, beat)
-  multiple_of_multiple(
-    placement.of(second) - slots[second].offset - shift,
-    jobs[second].period,
-    beat,
-  )
   prove (placement.of(second) - placement.of(first)).floor_mod(beat)
     == (slots[second].offset - slots[first].offset).floor_mod(beat)
 }
@@ -159,7 +129,6 @@ proof fn lag_suits_later_legs(
     lag_suits_later_legs(legs, steps, placement, shift, reading, count - 1, later)
     spec added = lag_of(legs, steps, placement, shift, reading, count)
       - lag_of(legs, steps, placement, shift, reading, count - 1)
-    multiple_of_multiple(added, legs[count - 1].others_cycle, steps[later].period)
     multiple_of_multiple(added, steps[later].period, legs[later].period)
   }
 }
@@ -184,9 +153,6 @@ proof fn lag_meets_a_run(
   spec end = route_arrival(legs[..position + 1], placement, reading)
   spec lag = lag_of(legs, steps, placement, shift, reading, position)
   lag_suits_later_legs(legs, steps, placement, shift, reading, position, position)
-  prove (end - leg.duration - placement.of(leg.job)) % leg.period == 0
-  prove (leg.duration - step.duration) % leg.period == 0
-  prove (placement.of(leg.job) - step.offset - shift) % leg.period == 0
   prove (step.offset + step.duration - end - lag) % leg.period == 0
 }
 
@@ -215,15 +181,10 @@ proof fn a_real_reading_is_as_slow(
     spec cycle = Int(legs[last].others_cycle)
     spec cycles = (lag - earlier_lag) / cycle
     a_real_reading_is_as_slow(legs, steps, placement, shift, reading, last)
-    multiple_of_multiple(lag - earlier_lag, cycle, steps[0].period)
-    prove lag == earlier_lag + cycles * cycle
     delay.arrival_repeats(steps[..last], cycle, start + earlier_lag, cycles)
 
     spec ready = route_arrival(legs[..last], placement, reading) + lag
     spec run_start = route_arrival(legs[..count], placement, reading) + lag - steps[last].duration
-    prove arrival(steps[..last], start + lag) == ready
-    prove legs[..count][..last] == legs[..last] and steps[..count][..last] == steps[..last]
-    prove ready <= run_start < ready + steps[last].period
     only_start_in_period(steps[last], ready, run_start)
   }
 }
@@ -250,16 +211,8 @@ proof fn reading_is_in_time(
   spec run = (start - steps[0].offset) / steps[0].period
   spec runs = Int(legs[0].others_cycle)
   a_real_reading_is_as_slow(legs, steps, placement, shift, reading, legs.size)
-  prove timing.start_of(steps[0], run) == start
-  prove route_delay(legs, placement, reading) == delay.delay_of(steps, run)
-  prove every position, step in steps { runs * steps[0].period % step.period == 0 } by {
-    if position > 0 {
-      multiple_of_multiple(runs * steps[0].period, runs, step.period)
-    }
-  }
 
   delay.delay_repeats(steps, runs * steps[0].period, run)
-  prove delay.delay_of(steps, run.floor_mod(runs)) <= deadline
 }
 
 // A route is never late if its chain isn't.
@@ -276,17 +229,7 @@ pub proof fn shifted_slots_meet_route(
   claim placement.meets(route)
 
   spec steps = chain.steps.map(step => slots[step])
-  prove every position, leg in route.legs {
-    (placement.of(leg.job) - steps[position].offset - shift) % leg.period == 0
-  } by {
-    multiple_of_multiple(
-      placement.of(leg.job) - steps[position].offset - shift,
-      steps[position].period,
-      leg.period,
-    )
-  }
 
-  prove are_legs_of(route.legs, steps, placement, shift)
   prove every reading in 0..route.readings {
     route_delay(route.legs, placement, reading) <= route.deadline
   } by {

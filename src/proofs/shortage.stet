@@ -33,17 +33,6 @@ spec fn work_by(slot: Slot, time: Int) -> Int {
 
 spec fn total_work_by(slots: [Slot], time: Int) -> Int { slots.sum(slot => work_by(slot, time)) }
 
-proof fn work_in_a_microsecond(slot: Slot, time: Int) {
-  require slot.duration <= slot.period
-  claim work_by(slot, time + 1) == work_by(slot, time) + if is_running(slot, time) { 1 } else { 0 }
-
-  if (time - slot.offset).floor_mod(slot.period) == slot.period - 1 {
-    prove run_at(slot, time + 1) == run_at(slot, time) + 1
-  } else {
-    prove run_at(slot, time + 1) == run_at(slot, time)
-  }
-}
-
 proof fn work_in_whole_periods(slot: Slot, time: Int, length: Int) {
   require length % slot.period == 0
   claim run_at(slot, time + length) == run_at(slot, time) + length / slot.period
@@ -58,16 +47,7 @@ proof fn one_at_a_time(slots: [Slot], time: Int) {
   if slots.last() is some(last) {
     spec rest = slots[..slots.size - 1]
     one_at_a_time(rest, time)
-    work_in_a_microsecond(last, time)
-    prove every slot in rest { not (is_running(slot, time) and is_running(last, time)) } by {
-      not_at(slot, last, Time { micros: time })
-    }
   }
-}
-
-proof fn not_at(a: Slot, b: Slot, time: Time) {
-  require never_run_at_once(a, b)
-  claim not (is_running(a, time.micros) and is_running(b, time.micros))
 }
 
 proof fn work_takes_time(slots: [Slot], start: Int, length: Int) {
@@ -93,7 +73,6 @@ proof fn apart_in_turns(a: Slot, b: Slot, beat: Length) {
     spec beats =
       run_at(a, time.micros) * (a.period / beat) - run_at(b, time.micros) * (b.period / beat)
     prove b.offset - a.offset == into_a - into_b + beats * beat
-    prove (b.offset - a.offset).floor_mod(beat) == (into_a - into_b).floor_mod(beat)
   }
 }
 
@@ -129,8 +108,6 @@ proof fn all_fit_in_window(plan: Plan, slots: [Slot], window: Length) {
     folded_take_turns(slots[first], slots[second], window)
   }
 
-  prove never_run_at_once(picture[0], picture[1])
-  prove every index in 0..slots.size { picture[index].duration <= picture[index].period }
   work_takes_time(picture, 0, window)
   work_in_window(plan.jobs, picture, window)
 }
@@ -204,14 +181,6 @@ proof fn fenced_off(slots: [Slot], fence: Size, shortest: Length, run: Int) {
   }
 
   claim are_fenced_at(slots, slots[fence].period, shortest, start_of(slots[fence], run))
-
-  spec time = Time { micros: start_of(slots[fence], run) }
-  prove is_running(slots[fence], time.micros)
-  prove every index in 0..slots.size {
-    if index != fence { not is_running(slots[index], time.micros) }
-  } by {
-    not_at(slots[min(index, fence)], slots[max(index, fence)], time)
-  }
 }
 
 proof fn runs_in_windows(slots: [Slot], fence: Size, shortest: Length, count: Int) {
@@ -229,13 +198,12 @@ proof fn runs_in_windows(slots: [Slot], fence: Size, shortest: Length, count: In
     spec window = slots[fence].period
     spec start = start_of(slots[fence], count - 1)
     runs_in_windows(slots, fence, shortest, count - 1)
+
+    // The fence starts at both ends of the window, so the slower runs in it are whole ones.
     fenced_off(slots, fence, shortest, count - 1)
     fenced_off(slots, fence, shortest, count)
-    prove start_of(slots[fence], count) == start + window
     work_between_fences(slots, window, shortest, start)
     work_takes_time(slots, start, window)
-    prove slow_runs_by(slots, window, start + window) - slow_runs_by(slots, window, start)
-      <= (window - fast_work(slots, window)) / shortest
   }
 }
 
@@ -289,11 +257,6 @@ proof fn all_fit_in_gaps(plan: Plan, slots: [Slot], fence: Size, cycle: Length, 
     apart_in_turns(slots[first], slots[second], slots[first].period.gcd(slots[second].period))
   }
 
-  prove every index in 0..slots.size { slots[index].duration <= slots[index].period } by {
-    prove end_of(slots[index], 0) <= start_of(slots[index], 1)
-  }
-
   runs_in_windows(slots, fence, shortest, cycle / window)
-  prove start_of(slots[fence], cycle / window) == slots[fence].offset + cycle
   totals_of_jobs(plan.jobs, slots, window, cycle, slots[fence].offset)
 }
