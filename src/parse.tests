@@ -35,6 +35,11 @@ test "reads a file from Windows, with umlauts and a no-break space" {
   expect plan.resources[1] == "Füller" and plan.jobs[0].name == "Maß" and plan.jobs[0].period == 5
 }
 
+test "a comment that ends with a lone carriage return doesn't hide the next line" {
+  expect mistake_in("# The cut\rchain cut within 1us: sense")
+    == "the line has a line break in it: save the plan with LF or CR LF line endings"
+}
+
 test "a time is a whole number with a unit" {
   time = each("1.5ms", "1,5ms", "1.000us", "100", "ms", "-1us", "+1us", "1e3us", "5min")
   expect mistake_in("message m every {time} takes 1us")
