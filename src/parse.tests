@@ -40,6 +40,39 @@ test "a comment that ends with a lone carriage return doesn't hide the next line
     == "the line has a line break in it: save the plan with LF or CR LF line endings"
 }
 
+// Everything that Unicode counts as the end of a line, and some mixtures.
+const line_endings: List<Text> = [
+  "\n",
+  "\r\n",
+  "\r\r\n",
+  "\n\r",
+  "\r",
+  "\u{b}",
+  "\u{c}",
+  "\u{85}",
+  "\u{2028}",
+  "\u{2029}",
+]
+
+test "however its lines end, a plan is read whole or refused" {
+  lines = (machine + "chain cut within 5ms: sense -> value -> drive").lines()
+  odd_line = each(0..6)
+  comment = each("", "#", " # A comment ", "\n# A comment")
+  ending = each(line_endings)
+
+  var text = ""
+  for index, line in lines {
+    text += if index == odd_line { "{line}{comment}{ending}" } else { "{line}\n" }
+  }
+
+  plan = parse(text) catch _ {
+    expect not ending.has('\n')
+    return
+  }
+
+  expect plan == parse(lines.join("\n"))
+}
+
 test "a time is a whole number with a unit" {
   time = each("1.5ms", "1,5ms", "1.000us", "100", "ms", "-1us", "+1us", "1e3us", "5min")
   expect mistake_in("message m every {time} takes 1us")
