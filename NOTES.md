@@ -25,6 +25,8 @@
 ## Other rules
 - One job may start in the very microsecond that another ends, and may use its output.
 - A run may cross the end of the cycle. It then also takes up the start of the next.
+- Lines end with LF or CR LF. Any other line break between two pieces of text is refused, even in a
+  comment.
 - A time with a point or a comma is refused, since `1.500` means different things in German and
   English. Periods, durations and deadlines can't be zero, and `at` has to be less than the period.
 - Times are counted in 64 bits, so a time or a cycle over 10^15 us (31 years) is refused. So is a

@@ -21,6 +21,12 @@ pub fn parse(text: Str) -> Plan uses nothing {
 }
 
 fn Parser.add_line(edit self, line: Str) {
+  if unicode.trim(line).char_list().any(c => is_line_break(c)) {
+    fail Mistake {
+      message: "the line has a line break in it: save the plan with LF or CR LF line endings",
+    }
+  }
+
   spaced = line.cut('#').0.replace("->", " -> ").replace(":", " : ")
   words = unicode.words(spaced)
   if words.any(word => word.char_list().any(c => c.is_unsafe_to_print())) {
@@ -37,6 +43,11 @@ fn Parser.add_line(edit self, line: Str) {
     ["chain", name, "within", deadline, ":", ..] => @add_chain(name, deadline, words[5..])
     else => fail Mistake { message: expected_form(words[0]) }
   }
+}
+
+// Editors disagree on which of these end a line, so there's no telling where a comment would stop.
+fn is_line_break(c: Char) -> Bool {
+  c is '\r' | '\u{b}' | '\u{c}' | '\u{85}' | '\u{2028}' | '\u{2029}'
 }
 
 table expected_form(keyword: Str) -> Str {
