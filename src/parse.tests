@@ -113,6 +113,13 @@ test "names are listed once, before they're used" {
   expect parse(machine + "chain c within 1ms: sense\n".repeat(2)) fails Invalid { line: 7, .. }
 }
 
+test "a controller can't be listed twice by typing its umlaut in two ways" {
+  expect parse("controller F\u{fc}ller\ncontroller Fu\u{308}ller") fails Invalid {
+    line: 2,
+    message: "the name Fu\u{308}ller is already taken",
+  }
+}
+
 test "a job can't pass for free room in the table" {
   start = each("task (spare) on a", "message (spare)")
   expect mistake_in("{start} every 1ms takes 1us") == "the name (spare) is kept for free room"
