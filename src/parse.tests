@@ -120,6 +120,55 @@ test "a controller can't be listed twice by typing its umlaut in two ways" {
   }
 }
 
+// The same word: with its umlaut as one character and as two, and with a soft hyphen, a zero-width
+// space or a byte order mark, as text that's been pasted may have.
+const spellings: List<Text> = [
+  "F\u{fc}ller",
+  "Fu\u{308}ller",
+  "F\u{fc}l\u{ad}ler",
+  "Fu\u{200b}\u{308}ller",
+  "\u{feff}F\u{fc}ller",
+]
+
+fn line_that_lists(kind: Str, name: Str) -> Text {
+  match kind {
+    "controller" => "controller {name}\n"
+    "task" => "task {name} on a every 1ms takes 1us\n"
+    "message" => "message {name} every 1ms takes 1us\n"
+    else => "chain {name} within 1ms: sense\n"
+  }
+}
+
+test "names that look the same can't both be listed" {
+  kind = each("controller", "task", "message", "chain")
+  (first, second) = (each(spellings), each(spellings))
+  expect parse(
+    machine + line_that_lists(kind, first) + line_that_lists(kind, second)
+  ) fails Invalid { line: 7, message: "the name {second} is already taken" }
+}
+
+test "a name can be used in any spelling, and keeps the one that it was listed in" {
+  (listed, used) = (each(spellings), each(spellings))
+  plan = parse("""
+    controller {listed}
+    task {listed} on {used} every 1ms takes 1us
+    chain c within 1ms: {used}
+    """)
+  expect plan.resources[1] == listed and plan.jobs[0].name == listed
+  expect plan.jobs[0].resource == 1 and plan.chains[0].steps == [0]
+}
+
+test "names that look different are different" {
+  kind = each("controller", "task", "message", "chain")
+  names = ["Füller", "füller", "Fuller", "Fueller", "Maß", "Mass", "m2", "m²"]
+  _ = parse(machine + names.map(name => line_that_lists(kind, name)).join(""))
+}
+
+test "an invisible character doesn't get round the names that are refused" {
+  (kind, name) = each(("controller", "network"), ("message", "(spare)"), ("task", ""))
+  expect mistake_in(line_that_lists(kind, "{name}\u{200b}")) != "accepted"
+}
+
 test "a job can't pass for free room in the table" {
   start = each("task (spare) on a", "message (spare)")
   expect mistake_in("{start} every 1ms takes 1us") == "the name (spare) is kept for free room"
