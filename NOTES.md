@@ -33,6 +33,8 @@
   chain whose periods and durations add up to over four times that.
 - Names are case-sensitive, and can't hold a space, `#`, `:` or `->`. Tasks and messages share one
   set of names. None of them may be called `(spare)`, and no controller may be called `network`.
+- Names that differ only in invisible characters, or in whether an accented letter is typed as one
+  character or two, are the same name. It's printed as it was listed.
 - A chain may visit a task twice, but can't have two messages in a row.
 - A task that's longer than its period is a conflict, and not a mistake in the file.
 - Only the first mistake in a file, or one conflict, is reported. A plan with no jobs is a mistake.

@@ -7,7 +7,39 @@ pub data Invalid { line: Int, message: Text }
 
 type Mistake { message: Text }
 
-type Parser { plan: Plan = Plan {}, job_named: Map<Text, Size> = Map(), cycle: Length = 1 }
+type Parser {
+  plan: Plan = Plan {},
+  resources: Names = Names { positions: Map.of_pairs([("network", network)]) },
+  jobs: Names = Names {},
+  chains: Names = Names {},
+  cycle: Length = 1,
+}
+
+// Where each name is in one of the plan's lists. Names that look the same are the same.
+type Names { positions: Map<Text, Size> = Map() }
+
+fn Names.find(self, name: Str) -> Size? { @positions.get(as_seen(name)) }
+
+// Gives the name the next position.
+fn Names.add(edit self, name: Str) {
+  // A chain's punctuation is split off as words of its own, so a longer name never holds any.
+  seen = as_seen(name)
+  if seen == ":" or seen == "->" { fail Mistake { message: "{name} can't be a name" } }
+  if seen.is_empty() { fail Mistake { message: "a name can't be invisible" } }
+  if @positions.has(seen) { fail Mistake { message: "the name {name} is already taken" } }
+
+  @positions[seen] = @positions.size
+}
+
+// Leaves out invisible characters, and joins each accent to its letter.
+fn as_seen(name: Str) -> Text {
+  var visible = ""
+  for c in name.chars {
+    if not unicode.is_default_ignorable(c) { visible.push_char(c) }
+  }
+
+  unicode.nfc(visible)
+}
 
 pub fn parse(text: Str) -> Plan uses nothing {
   var parser = Parser {}
@@ -59,15 +91,12 @@ table expected_form(keyword: Str) -> Str {
 }
 
 fn Parser.add_controller(edit self, name: Str) {
-  check_name(name)
-  if @plan.resources.any(taken => taken == name) { fail already_taken(name) }
+  @resources.add(name)
   @plan.resources.push(name)
 }
 
 fn Parser.controller_named(self, name: Str) -> Size {
-  if @plan.resources.find_where(each => each == name) is some(found) and found != network {
-    return found
-  }
+  if @resources.find(name) is some(found) and found != network { return found }
 
   fail Mistake { message: "no controller named {name} is listed above this line" }
 }
@@ -81,12 +110,11 @@ fn Parser.add_job(
   duration: Str,
   rest: [Str],
 ) {
-  check_name(name)
-  if name == spare_name {
+  if as_seen(name) == spare_name {
     fail Mistake { message: "the name {name} is kept for free room" }
   }
 
-  if @job_named.has(name) { fail already_taken(name) }
+  @jobs.add(name)
 
   var job = Job {
     name,
@@ -104,13 +132,11 @@ fn Parser.add_job(
 
   @cycle = timing.common_cycle(@cycle, job.period)
     else fail Mistake { message: "with this period, the cycle would take over 31 years to repeat" }
-  @job_named[name] = @plan.jobs.size
   @plan.jobs.push(job)
 }
 
 fn Parser.add_chain(edit self, name: Str, deadline: Str, path: [Str]) {
-  check_name(name)
-  if @plan.chains.any(chain => chain.name == name) { fail already_taken(name) }
+  @chains.add(name)
   if path.size % 2 == 0 { fail Mistake { message: expected_form("chain") } }
 
   var steps = List<Size>()
@@ -118,7 +144,7 @@ fn Parser.add_chain(edit self, name: Str, deadline: Str, path: [Str]) {
     if (word == "->") != (position % 2 == 1) { fail Mistake { message: expected_form("chain") } }
     if word == "->" { continue }
 
-    step = @job_named.get(word)
+    step = @jobs.find(word)
       else fail Mistake { message: "no task or message named {word} is listed above this line" }
     steps.push(step)
   }
@@ -154,13 +180,6 @@ fn check_route(steps: [Job]) {
     }
   }
 }
-
-// These are split off as words of their own, so a longer name never holds one.
-fn check_name(name: Str) {
-  if name == ":" or name == "->" { fail Mistake { message: "{name} can't be a name" } }
-}
-
-fn already_taken(name: Str) -> Mistake { Mistake { message: "the name {name} is already taken" } }
 
 fn parse_offset(word: Str, period: Length) -> Offset {
   offset = parse_time(word)
