@@ -158,6 +158,23 @@ test "each chain of a conflict is given its own least deadline" {
   ]
 }
 
+test "a suggested deadline that may still be too short has a warning" {
+  // The last of the six can't end until 610 us, but it takes a long search to show that.
+  var text = "controller a\ntask sense on a every 10ms takes 10us\n"
+  for axis in 0..6 {
+    text += "task drive{axis} on a every 10ms takes 100us\n"
+    text += "chain axis{axis} within 600us: sense -> drive{axis}\n"
+  }
+
+  lines = reason_in(solve.solve(parse(text), 1))
+  expect lines[0]
+    == "With no other change, chain axis0 would need a deadline of at least 601 us, and maybe more."
+  expect lines[6..] == [
+    "A higher --effort may show how much more.",
+    "The rest of the plan may have other conflicts.",
+  ]
+}
+
 test "a shortage of gaps is printed with the runs and the room for them" {
   var text = "message fast every 1ms takes 100us\n"
   for index in 0..4 { text += "message slow{index} every 3ms takes 500us\n" }
