@@ -175,6 +175,32 @@ test "a suggested deadline that may still be too short has a warning" {
   ]
 }
 
+test "wherever the effort runs out, a deadline that's suggested with no warning is enough" {
+  var rng = random.new(each(55..58)), exact = 0, warned = 0
+  for _ in 0..500 {
+    plan = samples.tiny_machine(edit rng)
+    if model.has_table(plan) { continue }
+
+    var budget = Budget { left: [0, 300, 3000, 30_000, 300_000][rng.below(5)] }
+    found = conflict.explain(plan, plan, edit budget)
+    if found.reason is not :deadlines(_) { continue }
+
+    lines = reason_in(:conflict(found))
+    for index in 0..found.part.chains.size {
+      (deadline, ending) = (lines[index].cut_text("at least ").1 else "").cut(' ')
+      if ending == "us." {
+        expect model.has_table(with_deadline(found.part, index, number(deadline)))
+        exact += 1
+      } else {
+        expect ending == "us, and maybe more."
+        warned += 1
+      }
+    }
+  }
+
+  expect exact > 5 and warned > 5
+}
+
 test "a shortage of gaps is printed with the runs and the room for them" {
   var text = "message fast every 1ms takes 100us\n"
   for index in 0..4 { text += "message slow{index} every 3ms takes 500us\n" }
