@@ -17,12 +17,17 @@ pub type Conflict {
 
 pub type Reason =
   | crowded(Crowding)
-  | deadlines(needed: List<Int>)  // For each chain, a deadline that nothing shorter could replace.
+  | deadlines(needed: List<Need>)  // One for each chain.
   | no_offsets
 
-pub spec fn are_needed(deadlines: [Int], part: Plan) -> Bool {
-  deadlines.size == part.chains.size
-    and every chain, deadline in deadlines { is_needed(deadline, part, chain) }
+pub data Need {
+  deadline: Int,    // Nothing shorter gives a table.
+  is_enough: Bool,  // A table was found with it.
+}
+
+pub spec fn are_needed(needs: [Need], part: Plan) -> Bool {
+  needs.size == part.chains.size
+    and every chain, need in needs { is_needed(need.deadline, part, chain) }
 }
 
 // With no other change, no shorter deadline for this chain gives a table.
@@ -118,9 +123,9 @@ fn reason_for(part: Plan, edit budget: Budget) -> Reason {
   )
 }
 
-fn least_deadline(part: Plan, chain: Size, edit budget: Budget) -> Int {
+fn least_deadline(part: Plan, chain: Size, edit budget: Budget) -> Need {
   proved require has_no_table(part)
-  claim is_needed(result, part, chain)
+  claim is_needed(result.deadline, part, chain)
 
   // No reading waits a whole period at any step, so any table meets this deadline.
   always_met =
@@ -128,21 +133,22 @@ fn least_deadline(part: Plan, chain: Size, edit budget: Budget) -> Int {
 
   var trial = part
   var too_short = part.chains[chain].deadline
-  var enough = min(always_met, max_time + 1)
-  while enough - too_short > 1 {
+  var highest = min(always_met, max_time + 1), is_enough = false
+  while highest - too_short > 1 {
     invariant has_no_table(if_due_in(too_short, part, chain))
     invariant trial == if_due_in(trial.chains[chain].deadline, part, chain)
 
-    middle = (too_short + enough) / 2
+    middle = (too_short + highest) / 2
     trial.chains[chain].deadline = middle
     verdict = budget.lend(budget.left / 4, (edit share) => search.decide(trial, edit share))
     if verdict is :impossible(found) {
       if not includes(trial, found) { panic("a conflict has a line that isn't the plan's") }
       too_short = middle
     } else {
-      enough = middle
+      highest = middle
+      is_enough = verdict is :fits(_)
     }
   }
 
-  too_short + 1
+  Need { deadline: too_short + 1, is_enough }
 }

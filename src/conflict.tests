@@ -27,9 +27,9 @@ test "a conflict has no table, but has one without any of its lines" {
 
     if conflict.reason is :deadlines(needed) {
       explained += 1
-      for chain, deadline in needed {
-        expect model.has_table(with_deadline(part, chain, deadline))
-        expect not model.has_table(with_deadline(part, chain, deadline - 1))
+      for chain, need in needed {
+        expect need.is_enough and model.has_table(with_deadline(part, chain, need.deadline))
+        expect not model.has_table(with_deadline(part, chain, need.deadline - 1))
       }
     }
   }

@@ -85,9 +85,14 @@ fn describe_reason(reason: Reason, part: Plan) -> Text {
     }
     :deadlines(needed) => {
       var text = ""
-      for index, chain in part.chains {
-        text += "With no other change, chain {chain.name} "
-          + "would need a deadline of at least {needed[index]} us.\n"
+      for index, need in needed {
+        warning = if need.is_enough { "" } else { ", and maybe more" }
+        text += "With no other change, chain {part.chains[index].name} "
+          + "would need a deadline of at least {need.deadline} us{warning}.\n"
+      }
+
+      if needed.any(need => not need.is_enough) {
+        text += "A higher --effort may show how much more.\n"
       }
 
       text

@@ -1,4 +1,5 @@
 import random
+import ./conflict { Need }
 import ./model
 import ./plan { Job }
 import ./samples
@@ -26,7 +27,8 @@ test "a tiny plan has the same answer in milliseconds, and in weeks" {
     :conflict(found) = answer else continue
     :conflict(tiny) = solve(plan, 1) else panic("expected a conflict")
     if found.part == stretched(tiny.part, factor) and tiny.reason is :deadlines(needed) {
-      expect found.reason == :deadlines(needed.map(deadline => deadline * factor))
+      expect found.reason
+        == :deadlines(needed.map(need => Need { ..need, deadline: need.deadline * factor }))
       deadlines += 1
     }
   }
@@ -55,8 +57,8 @@ test "on a real machine, each job of a conflict is needed, and the suggested dea
     }
 
     :deadlines(needed) = found.reason else continue
-    for chain, deadline in needed {
-      expect has_checked_table(model.with_deadline(part, chain, deadline))
+    for chain, need in needed {
+      expect need.is_enough and has_checked_table(model.with_deadline(part, chain, need.deadline))
     }
 
     searched += 1
