@@ -1,6 +1,7 @@
 import random
 import ./conflict { Need }
 import ./model
+import ./parse { parse }
 import ./plan { Job }
 import ./samples
 
@@ -34,6 +35,23 @@ test "a tiny plan has the same answer in milliseconds, and in weeks" {
   }
 
   expect deadlines > 10
+}
+
+test "a fast sensor that feeds an hourly step gets an answer" {
+  plan = parse("""
+    controller a
+    controller b
+    task sense on a every 125us takes 20us
+    message total every 3600s takes 20us
+    task log on b every 3600s takes 50us
+    chain c within 1ms: sense -> total -> log
+    """)
+
+  // A reading that just misses the message waits an hour, less one of the sensor's periods.
+  least = 3_600_000_000 - 125 + 20 + 20 + 50
+  expect solve(plan, 1) is :conflict(found)
+    and found.reason == :deadlines([Need { deadline: least, is_enough: true }])
+  expect solve(model.with_deadline(plan, 0, least), 1) is :table(_)
 }
 
 fn has_checked_table(plan: Plan) -> Bool {
