@@ -54,6 +54,23 @@ test "a fast sensor that feeds an hourly step gets an answer" {
   expect solve(model.with_deadline(plan, 0, least), 1) is :table(_)
 }
 
+test "a late chain is told just what it needs, however far apart its periods are" {
+  periods = List.filled_by(3, _ => each("125us", "1ms", "1s", "3600s"))
+  plan = parse("""
+    controller a
+    controller b
+    task sense on a every {periods[0]} takes 20us
+    message value every {periods[1]} takes 20us
+    task drive on b every {periods[2]} takes 50us
+    chain c within 89us: sense -> value -> drive
+    """)
+
+  // The steps can follow each other at once. Then a reading only waits for the slowest of them.
+  longest_wait = (plan.jobs.map(job => job.period).max() else 0) - plan.jobs[0].period
+  expect solve(plan, 1) is :conflict(found)
+    and found.reason == :deadlines([Need { deadline: longest_wait + 90, is_enough: true }])
+}
+
 fn has_checked_table(plan: Plan) -> Bool {
   var budget = Budget { left: 100_000_000 }
   search.decide(plan, edit budget) is :fits(offsets) and timetable.check(plan, offsets).plan == plan
