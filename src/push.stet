@@ -120,26 +120,44 @@ pub fn Route.pushes(self, offset_of: fn(Size) -> Int?, edit budget: Budget) -> L
 
   sensor = @legs[0]
   first_start = offset_of(sensor.job) else return []
-  for reading in 0..@readings {
+  readings = min(@readings, @readings_so_far(offset_of, edit budget))
+  var reading = 0
+  while reading < readings {
     budget.spend(@legs.size)
     start = first_start + reading * sensor.period
-    if @follow(start, offset_of) - start > @deadline {
-      return @ways_out(reading, first_start, offset_of)
-    }
+    latest = @latest_start(start + @deadline, offset_of)
+    if latest < start { return @ways_out(reading, first_start, offset_of) }
+
+    // The readings until then arrive by this one's deadline, and so by their own.
+    reading += (latest - start) / sensor.period + 1
   }
 
   []
 }
 
-// Returns when the reading that's taken at `start` arrives.
-fn Route.follow(self, start: Int, offset_of: fn(Size) -> Int?) -> Int {
-  var time = start + @legs[0].duration
-  for leg in @legs[1..] {
-    if offset_of(leg.job) is some(offset) { time += (offset - time).floor_mod(leg.period) }
-    time += leg.duration
+// How many readings there are before the steps that have offsets all repeat.
+fn Route.readings_so_far(self, offset_of: fn(Size) -> Int?, edit budget: Budget) -> Int {
+  if @readings == 1 { return 1 }
+
+  budget.spend(@legs.size)
+  var cycle = @legs[0].period
+  for leg in @legs {
+    if cycle % leg.period == 0 or offset_of(leg.job) is none { continue }
+    cycle = timing.common_cycle(cycle, leg.period) else panic("it divides the plan's cycle")
   }
 
-  time
+  cycle / @legs[0].period
+}
+
+// The latest time at which a reading could be taken, and still arrive when it's due.
+fn Route.latest_start(self, due: Int, offset_of: fn(Size) -> Int?) -> Int {
+  var time = due
+  for leg in reverse @legs[1..] {
+    time -= leg.duration
+    if offset_of(leg.job) is some(offset) { time -= (time - offset).floor_mod(leg.period) }
+  }
+
+  time - @legs[0].duration
 }
 
 // Either some step catches the reading a run sooner, or the sensor reads later.

@@ -48,6 +48,38 @@ test "a route is late exactly when the model's slowest reading is" {
   }
 }
 
+// Follows every reading. A step with no offset causes no wait.
+fn slowest_on(route: Route, offsets: [Int?]) -> Int {
+  sensor = route.legs[0]
+  first_start = offsets[sensor.job] else return 0
+  var slowest = 0
+  for reading in 0..route.readings {
+    start = first_start + reading * sensor.period
+    var time = start
+    for leg in route.legs {
+      while offsets[leg.job] is some(offset) and (time - offset) % leg.period != 0 { time += 1 }
+      time += leg.duration
+    }
+
+    slowest = max(slowest, time - start)
+  }
+
+  slowest
+}
+
+test "no late reading is skipped, even while some steps have no offset" {
+  var rng = random.new(3), budget = Budget { left: 0 }
+  for _ in 0..5000 {
+    plan = random_chain(edit rng)
+    offsets: List<Int?> =
+      List.filled_by(4, _ => if rng.below(4) == 0 { none } else { rng.below(12) })
+    slowest = slowest_on(Route(plan, plan.chains[0]), offsets)
+    deadline = max(slowest - rng.below(2), 1)
+    route = Route(plan, Chain { ..plan.chains[0], deadline })
+    expect route.pushes(job => offsets[job], edit budget).is_empty() == (slowest <= deadline)
+  }
+}
+
 test "offsets that are in time have taken one of the ways out" {
   var rng = random.new(2)
   for _ in 0..2000 {
