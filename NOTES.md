@@ -8,11 +8,17 @@
    still counts, and arrives when the newer one does. That's the stricter choice.
 3. **How much room should be left?** The spec gives no amount. Deadlines come first. After that,
    each controller and the network get the longest spare slot that can be found at their shortest
-   period, since a slot that comes often also suits slower work.
+   period, since a slot that comes often also suits slower work. That may use up a chain's margin,
+   as it does for two of the example's three chains. To keep a margin, write a shorter deadline.
 4. **What if the search can't decide?** No method settles every plan quickly. After a set amount
-   of work the program says that it doesn't know, and never passes that off as a conflict.
+   of work the program says that it doesn't know, and never passes that off as a conflict. That
+   can happen on a small plan: nine tasks of 100 us that each have to end within 900 us of the start
+   of one sensor's task plainly don't fit, but the search gives up.
 5. **Are the controllers' clocks in step?** The table assumes so, and adds no gap for drift or for
    switching tasks. Those belong in the worst-case durations.
+6. **May two controllers send the same message?** A message doesn't name its sender, so two chains
+   may enter it from different controllers. That's accepted, and it gets one slot. If each has to
+   send a frame of its own, the plan needs two messages, and the program could refuse it instead.
 
 ## Rules that must always hold
 1. Nothing overlaps on a controller or on the network, not even across the end of the cycle.
@@ -20,7 +26,7 @@
 3. A chain passes only if its slowest reading meets the deadline, and that's the delay I'm shown.
 4. If I'm told that some tasks don't fit together, then no table for them exists.
 5. Room that I'm shown is really free, so a task that I add there moves nothing else.
-6. The same plan always gives the same table.
+6. The same plan always gives the same table, with the same effort and version of the program.
 
 ## Other rules
 - One job may start in the very microsecond that another ends, and may use its output.
@@ -38,9 +44,9 @@
 - A chain may visit a task twice, but can't have two messages in a row.
 - A task that's longer than its period is a conflict, and not a mistake in the file.
 - Only the first mistake in a file, or one conflict, is reported. A plan with no jobs is a mistake.
-- Making room may use up a chain's margin. To keep a margin, write a shorter deadline.
 - Effort is a count of steps and not a time, so a slower computer gives the same table. A different
   `--effort` may give a different one.
-- If a chain has more readings in its cycle than the effort can check, the program gives up at once.
+- If the chains together have more readings in their cycles than the effort can check, the program
+  gives up at once, and names the chain that it got to.
 - `% busy` leaves out the spare slots, and is rounded up.
 - `--pin` doesn't keep the plan's comments. Without a table, it changes nothing in the output.
