@@ -1,22 +1,7 @@
 # Notes
 
 ## Open questions
-1. **When does a chain's delay begin?** Here it runs from the start of the sensor's task to the end
-   of the motor's task. An event just after a reading also waits for the next one, so a deadline
-   that counts from the event has to be written one sensor period shorter.
-2. **What about a reading that a slower step never uses,** because a newer one replaced it? It
-   still counts, and arrives when the newer one does. That's the stricter choice.
-3. **How much room should be left?** The spec gives no amount. Deadlines come first. After that,
-   each controller and the network get the longest spare slot that can be found at their shortest
-   period, since a slot that comes often also suits slower work. That may use up a chain's margin,
-   as it does for two of the example's three chains. To keep a margin, write a shorter deadline.
-4. **What if the search can't decide?** No method settles every plan quickly. After a set amount
-   of work the program says that it doesn't know, and never passes that off as a conflict. That
-   can happen on a small plan: nine tasks of 100 us that each have to end within 900 us of the start
-   of one sensor's task plainly don't fit, but the search gives up.
-5. **Are the controllers' clocks in step?** The table assumes so, and adds no gap for drift or for
-   switching tasks. Those belong in the worst-case durations.
-6. **May two controllers send the same message?** A message doesn't name its sender, so two chains
+1. **May two controllers send the same message?** A message doesn't name its sender, so two chains
    may enter it from different controllers. That's accepted, and it gets one slot. If each has to
    send a frame of its own, the plan needs two messages, and the program could refuse it instead.
 
@@ -29,6 +14,18 @@
 6. The same plan always gives the same table, with the same effort and version of the program.
 
 ## Other rules
+- A chain's delay runs from the start of the sensor's task to the end of the motor's task. An event
+  just after a reading also waits for the next one, so a deadline that counts from the event has to
+  be written one sensor period shorter.
+- A reading that a slower step never uses, because a newer one replaced it, still counts. It arrives
+  when the newer one does.
+- Deadlines come before room. After them, each controller and the network get the longest spare slot
+  that can be found at their shortest period, since a slot that comes often also suits slower work.
+  That may use up a chain's margin. To keep a margin, write a shorter deadline.
+- After a set amount of work the program says that it doesn't know, with exit code 3. It never
+  passes that off as a conflict.
+- The controllers' clocks are taken to be in step. The table adds no gap for drift or for switching
+  tasks, so those belong in the worst-case durations.
 - One job may start in the very microsecond that another ends, and may use its output.
 - A run may cross the end of the cycle. It then also takes up the start of the next.
 - Lines end with LF or CR LF. Any other line break between two pieces of text is refused, even in a
