@@ -152,6 +152,86 @@ test "reports input that it can't use" with scenarios {
   })
 }
 
+test "refuses a message that two controllers send, in two chains or in one" with scenarios {
+  command = each("-", "- --pin")
+  with_tool(() => {
+    expect run_command(command, input: """
+      controller infeed
+      controller sealer
+      controller drive
+      task read_mark on infeed every 1ms takes 100us
+      task read_heat on sealer every 1ms takes 100us
+      message status every 1ms takes 50us
+      task move_jaw on drive every 1ms takes 300us
+      chain cut within 450us: read_mark -> status -> move_jaw
+      chain seal within 450us: read_heat -> status -> move_jaw
+      """)
+      == error("line 9: infeed and sealer both send status: each needs a message of its own")
+
+    expect run_command(command, input: """
+      controller main
+      controller drive
+      task ask on main every 1ms takes 100us
+      message frame every 1ms takes 50us
+      task answer on drive every 1ms takes 100us
+      task steer on main every 1ms takes 100us
+      chain loop within 3ms: ask -> frame -> answer -> frame -> steer
+      """)
+      == error("line 7: main and drive both send frame: each needs a message of its own")
+  })
+}
+
+test "a message may have several tasks that feed it, several readers or no chain" with scenarios {
+  plan = """
+    controller infeed
+    controller sealer
+    controller drive
+    task read_mark on infeed every 1ms takes 100us at 0us
+    task read_speed on infeed every 1ms takes 100us at 100us
+    message status every 1ms takes 50us at 200us
+    message unused every 1ms takes 50us at 250us
+    task heat on sealer every 1ms takes 200us at 250us
+    task move_jaw on drive every 1ms takes 300us at 250us
+    chain cut within 550us: read_mark -> status -> move_jaw
+    chain seal within 550us: read_speed -> status -> heat
+    """
+  with_tool(() => {
+    expect run_command("-", input: plan) == CommandResult {
+      stdout: """
+        The cycle is 1000 us long. All times are in microseconds.
+
+        Controller infeed, 20% busy
+          offset  duration  period  name
+               0       100    1000  read_mark
+             100       100    1000  read_speed
+             200       800    1000  (spare)
+
+        Controller sealer, 20% busy
+          offset  duration  period  name
+             250       200    1000  heat
+             450       800    1000  (spare)
+
+        Controller drive, 30% busy
+          offset  duration  period  name
+             250       300    1000  move_jaw
+             550       700    1000  (spare)
+
+        Network, 10% busy
+          offset  duration  period  name
+             200        50    1000  status
+             250        50    1000  unused
+             300       900    1000  (spare)
+
+        Chains
+          worst delay  deadline  margin  chain
+                  550       550       0  cut
+                  350       550     200  seal
+
+        """,
+    }
+  })
+}
+
 // Changes one byte of a valid plan, or cuts the plan off there.
 test "a damaged plan gets an error or an answer" (position: u16, new_byte: u8?) {
   var input = copy small_plan.bytes
