@@ -32,6 +32,9 @@ table exit_code(answer: Answer) -> u8 {
 // Prints the message on standard error, and returns the exit code.
 fn report_error(message: Str) -> u8 { io.report(2, "cycletable: {system.unquoted_line(message)}") }
 
+// No table is made for a plan in which two controllers send one message.
+claim before solve.solve(plan, _) { plan.has_one_sender_each() }
+
 fn main() -> u8 {
   options = cli.read<Options>("cycletable") catch e { return cli.report(e) }
   input = io.reader_or_stdin(options.plan.path()).read_all() catch e { return report_error("{e}") }

@@ -42,6 +42,8 @@ fn as_seen(name: Str) -> Text {
 }
 
 pub fn parse(text: Str) -> Plan uses nothing {
+  claim if succeeds { result.has_one_sender_each() }
+
   var parser = Parser {}
   for index, line in text.lines() {
     parser.add_line(line) catch mistake {

@@ -1,3 +1,5 @@
+import random
+
 const machine = """
   controller a
   controller b
@@ -195,6 +197,56 @@ test "a chain has to follow the machine's wiring" {
   expect mistake_in("chain c within 1ms: sense -> value -> value -> drive")
     .starts_with("a task has to come")
   expect mistake_in("chain c within 1ms: sense -> value -> drive -> value -> sense") == "accepted"
+}
+
+test "a plan is refused at the first chain that gives a message a second sender" {
+  controllers = ["a", "b", "c"]
+  var rng = random.new(each(0..3)), refused = 0, shared = 0
+  for _ in 0..300 {
+    var text = "message m0 every 1ms takes 1us\nmessage m1 every 1ms takes 1us\n"
+    for name in controllers {
+      text += "controller {name}\n"
+      for task in 0..2 { text += "task {name}{task} on {name} every 1ms takes 1us\n" }
+    }
+
+    var sent = List<(Int, Text)>(), first_mistake: Invalid? = none
+    for chain in 0..rng.between(1, 3) {
+      line = text.lines().size + 1
+      var controller = rng.below(3)
+      text += "chain chain{chain} within 1s: {controllers[controller]}{rng.below(2)}"
+      for _ in 0..rng.below(4) {
+        if rng.below(3) > 0 {
+          (message, sender) = (rng.below(2), controllers[controller])
+          if first_mistake is none
+              and sent.first_where(each => each.0 == message and each.1 != sender) is some(other) {
+            first_mistake = Invalid {
+              line,
+              message: "{other.1} and {sender} both send m{message}: each needs a message of its own",
+            }
+          }
+
+          sent.push((message, sender))
+          text += " -> m{message}"
+          controller = rng.below(3)
+        }
+
+        text += " -> {controllers[controller]}{rng.below(2)}"
+      }
+
+      text += "\n"
+    }
+
+    _ = parse(text) catch invalid {
+      expect first_mistake == invalid
+      refused += 1
+      continue
+    }
+
+    expect first_mistake is none
+    if sent.size > 2 { shared += 1 }
+  }
+
+  expect refused > 50 and shared > 5
 }
 
 test "a malformed line is answered with its form" {

@@ -75,6 +75,22 @@ pub fn Plan.chains_by_job(self) -> List<List<Size>> {
   found
 }
 
+// A message has one slot, so frames that two controllers sent in it would collide.
+pub spec fn Plan.has_one_sender_each(self) -> Bool {
+  every one in @chains, other in @chains, message: Size, first: Size, second: Size {
+    if @sends(first, message, one) and @sends(second, message, other) { first == second }
+  }
+}
+
+// In this chain, the step just before the message is on this controller.
+pub spec fn Plan.sends(self, controller: Size, message: Size, chain: Chain) -> Bool {
+  any position in 1..chain.steps.size {
+    chain.steps[position] == message
+      and @jobs.get(message)?.kind == :message
+      and @jobs.get(chain.steps[position - 1])?.resource == controller
+  }
+}
+
 // A plan of just these jobs, in this order, with the chains that need no others.
 pub fn Plan.only(self, jobs: [Size]) -> Plan {
   claim result.has_all_of(self, jobs)
