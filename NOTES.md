@@ -1,9 +1,7 @@
 # Notes
 
 ## Open questions
-1. **May two controllers send the same message?** A message doesn't name its sender, so two chains
-   may enter it from different controllers. That's accepted, and it gets one slot. If each has to
-   send a frame of its own, the plan needs two messages, and the program could refuse it instead.
+None.
 
 ## Rules that must always hold
 1. Nothing overlaps on a controller or on the network, not even across the end of the cycle.
@@ -12,6 +10,7 @@
 4. If I'm told that some tasks don't fit together, then no table for them exists.
 5. Room that I'm shown is really free, so a task that I add there moves nothing else.
 6. The same plan always gives the same table, with the same effort and version of the program.
+7. No table that I'm given has two controllers sending one message.
 
 ## Other rules
 - A chain's delay runs from the start of the sensor's task to the end of the motor's task. An event
@@ -39,6 +38,7 @@
 - Names that differ only in invisible characters, or in whether an accented letter is typed as one
   character or two, are the same name. It's printed as it was listed.
 - A chain may visit a task twice, but can't have two messages in a row.
+- A message with two senders is a mistake at the first chain that brings the second one.
 - A task that's longer than its period is a conflict, and not a mistake in the file.
 - Only the first mistake in a file, or one conflict, is reported. A plan with no jobs is a mistake.
 - Effort is a count of steps and not a time, so a slower computer gives the same table. A different

@@ -12,7 +12,17 @@ type Parser {
   resources: Names = Names { positions: Map.of_pairs([("network", network)]) },
   jobs: Names = Names {},
   chains: Names = Names {},
+  senders: Map<Size, Size> = Map(),  // The controller of each message that's in a chain.
   cycle: Length = 1,
+}
+  claim every chain in @plan.chains { is_sent_as_in(@senders, @plan.jobs, chain.steps) }
+
+spec fn is_sent_as_in(senders: Map<Size, Size>, jobs: [Job], steps: [Size]) -> Bool {
+  (every step in steps { step < jobs.size }) and every position in 1..steps.size {
+    if jobs[steps[position]].kind == :message {
+      senders.get(steps[position]) == jobs[steps[position - 1]].resource
+    }
+  }
 }
 
 // Where each name is in one of the plan's lists. Names that look the same are the same.
@@ -152,7 +162,28 @@ fn Parser.add_chain(edit self, name: Str, deadline: Str, path: [Str]) {
   }
 
   check_route(steps.map(step => @plan.jobs[step]))
-  @plan.chains.push(Chain { name, deadline: parse_length("deadline", deadline), steps })
+  chain = Chain { name, deadline: parse_length("deadline", deadline), steps }
+  add_senders(edit @senders, @plan, steps)
+  @plan.chains.push(chain)
+}
+
+fn add_senders(edit senders: Map<Size, Size>, plan: Plan, steps: [Size]) {
+  require steps.all(step => step < plan.jobs.size)
+  claim every message, sender in old senders { senders.get(message) == sender }
+  claim if succeeds { is_sent_as_in(senders, plan.jobs, steps) }
+
+  for position in 1..steps.size {
+    (task, message) = (plan.jobs[steps[position - 1]], plan.jobs[steps[position]])
+    if message.kind != :message { continue }
+
+    sender = senders.get_or_insert(steps[position], task.resource)
+    if sender != task.resource {
+      (first, second) = (plan.resources[sender], plan.resources[task.resource])
+      fail Mistake {
+        message: "{first} and {second} both send {message.name}: each needs a message of its own",
+      }
+    }
+  }
 }
 
 // A chain that left out a message would pass with a delay that the machine can't reach.

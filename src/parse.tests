@@ -196,7 +196,9 @@ test "a chain has to follow the machine's wiring" {
     == "a chain has to begin and end with a task"
   expect mistake_in("chain c within 1ms: sense -> value -> value -> drive")
     .starts_with("a task has to come")
-  expect mistake_in("chain c within 1ms: sense -> value -> drive -> value -> sense") == "accepted"
+  expect mistake_in("chain c within 1ms: sense -> value -> drive -> value -> sense")
+    == "a and b both send value: each needs a message of its own"
+  expect mistake_in("chain c within 1ms: sense -> value -> sense -> value -> drive") == "accepted"
 }
 
 test "a plan is refused at the first chain that gives a message a second sender" {

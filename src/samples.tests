@@ -41,20 +41,26 @@ pub fn tiny_plan(edit rng: random.Rng) -> Plan {
   plan
 }
 
-// A tiny plan that a file could hold: its chains have a message wherever they change controller.
+// A tiny plan that a file could hold: its chains have a message wherever they change controller,
+// and no message has two senders.
 pub fn tiny_machine(edit rng: random.Rng) -> Plan {
   var plan = Plan { ..tiny_plan(edit rng), chains: [] }
   tasks = plan.all_jobs().filter(job => plan.jobs[job].kind == :task)
   if tasks.is_empty() { return plan }
 
+  var senders = Map<Size, Size>()
   for index in 0..rng.below(4) {
     var steps: List<Size> = [tasks[rng.below(tasks.size)]]
     for _ in 0..rng.below(3) {
       next = tasks[rng.below(tasks.size)]
-      if plan.jobs[next].resource != plan.jobs[steps[steps.size - 1]].resource {
-        messages = plan.jobs_on(network)
+      sender = plan.jobs[steps[steps.size - 1]].resource
+      if plan.jobs[next].resource != sender {
+        messages = plan.jobs_on(network).filter(each => (senders.get(each) else sender) == sender)
         if messages.is_empty() { continue }
-        steps.push(messages[rng.below(messages.size)])
+
+        message = messages[rng.below(messages.size)]
+        senders[message] = sender
+        steps.push(message)
       }
 
       steps.push(next)
