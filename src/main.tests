@@ -103,6 +103,153 @@ test "prints what doesn't fit together" with scenarios {
   })
 }
 
+fn for_each_axis(count: Int, lines: fn(Int) -> Text) -> Text {
+  List.filled_by(count, index => lines(index + 1)).join("")
+}
+
+// What's printed for a conflict of these lines, where each chain's name ends with its number.
+fn too_short(lines: Str, chain: Str, count: Int, needed: fn(Int) -> Int) -> CommandResult {
+  listing = lines.lines().map(line => "  {line}\n").join("")
+  advice = for_each_axis(
+    count,
+    n => "With no other change, chain {chain}{n} would need a deadline of at least {needed(n)} us.\n",
+  )
+  CommandResult {
+    exit_code: 1,
+    stdout: "No table exists. These don't fit together:\n\n{listing}\n{advice}"
+      + "The rest of the plan may have other conflicts.\n",
+  }
+}
+
+test "twelve axes behind one encoder are told the deadline that they need" with scenarios {
+  plan = "controller main\ntask encoder on main every 4000us takes 100us\n"
+    + for_each_axis(12, n => "task axis{n} on main every 4000us takes 100us\n")
+    + for_each_axis(12, n => "chain follow{n} within 1200us: encoder -> axis{n}\n")
+  with_tool(() => {
+    expect run_command("-", input: plan) == too_short(plan, "follow", 12, _ => 1300)
+  })
+}
+
+fn drives(count: Int, other_work: Str) -> Text {
+  "controller main\n"
+    + for_each_axis(count, n => "controller drive{n}\n")
+    + "task encoder on main every 4000us takes 100us\n{other_work}"
+    + for_each_axis(count, n => """
+      message set{n} every 4000us takes 50us
+      task axis{n} on drive{n} every 4000us takes {40 + 5 * n}us
+
+      """)
+    + for_each_axis(9, n => "chain follow{n} within 590us: encoder -> set{n} -> axis{n}\n")
+}
+
+test "nine drives that wait for the network are named without the easy work" with scenarios {
+  plan = drives(10, "task count_packs on main every 4000us takes 300us\n")
+    + "chain follow10 within 2000us: encoder -> set10 -> axis10\n"
+  with_tool(() => {
+    expect run_command("-", input: plan) == too_short(drives(9, ""), "follow", 9, n => 590 + 5 * n)
+  })
+}
+
+test "nine sensors ahead of one brake are told the deadline that they need" with scenarios {
+  plan = "controller main\n"
+    + for_each_axis(9, n => "controller lane{n}\n")
+    + "task brake on main every 2000us takes 200us\n"
+    + for_each_axis(9, n => """
+      task eye{n} on lane{n} every 2000us takes 40us
+      message jam{n} every 2000us takes {30 + 5 * n}us
+
+      """)
+    + for_each_axis(9, n => "chain stop{n} within 730us: eye{n} -> jam{n} -> brake\n")
+  with_tool(() => {
+    expect run_command("-", input: plan) == too_short(plan, "stop", 9, _ => 735)
+  })
+}
+
+test "nine axes that fit in just one order get their table" with scenarios {
+  plan = "controller main\ntask encoder on main every 4ms takes 100us at 0us\n"
+    + for_each_axis(9, n => "task axis{n} on main every 4ms takes 100us\n")
+    + for_each_axis(9, n => "chain follow{n} within {1100 - 100 * n}us: encoder -> axis{n}\n")
+  with_tool(() => {
+    expect run_command("-", input: plan) == CommandResult {
+      stdout: """
+        The cycle is 4000 us long. All times are in microseconds.
+
+        Controller main, 25% busy
+          offset  duration  period  name
+               0       100    4000  encoder
+             100       100    4000  axis9
+             200       100    4000  axis8
+             300       100    4000  axis7
+             400       100    4000  axis6
+             500       100    4000  axis5
+             600       100    4000  axis4
+             700       100    4000  axis3
+             800       100    4000  axis2
+             900       100    4000  axis1
+            1000      3000    4000  (spare)
+
+        Network, unused
+
+        Chains
+          worst delay  deadline  margin  chain
+                 1000      1000       0  follow1
+                  900       900       0  follow2
+                  800       800       0  follow3
+                  700       700       0  follow4
+                  600       600       0  follow5
+                  500       500       0  follow6
+                  400       400       0  follow7
+                  300       300       0  follow8
+                  200       200       0  follow9
+
+        """,
+    }
+  })
+}
+
+test "slow sensors can take turns at the runs of a fast brake" with scenarios {
+  offsets = [600, 700, 800, 1600, 1700, 1800, 2600, 2700, 2800]
+  plan = "controller main\ntask brake on main every 1ms takes 100us at 900us\n"
+    + for_each_axis(9, n => "task eye{n} on main every 3ms takes 100us at {offsets[n - 1]}us\n")
+    + for_each_axis(9, n => "chain stop{n} within 400us: eye{n} -> brake\n")
+  with_tool(() => {
+    expect run_command("-", input: plan) == CommandResult {
+      stdout: """
+        The cycle is 3000 us long. All times are in microseconds.
+
+        Controller main, 40% busy
+          offset  duration  period  name
+               0       600    1000  (spare)
+             600       100    3000  eye1
+             700       100    3000  eye2
+             800       100    3000  eye3
+             900       100    1000  brake
+            1600       100    3000  eye4
+            1700       100    3000  eye5
+            1800       100    3000  eye6
+            2600       100    3000  eye7
+            2700       100    3000  eye8
+            2800       100    3000  eye9
+
+        Network, unused
+
+        Chains
+          worst delay  deadline  margin  chain
+                  400       400       0  stop1
+                  300       400     100  stop2
+                  200       400     200  stop3
+                  400       400       0  stop4
+                  300       400     100  stop5
+                  200       400     200  stop6
+                  400       400       0  stop7
+                  300       400     100  stop8
+                  200       400     200  stop9
+
+        """,
+    }
+  })
+}
+
 test "says why tasks are too crowded" with scenarios {
   with_tool(() => {
     expect run_command("-", input: small_plan + "task heat on sealer every 5ms takes 700us")
