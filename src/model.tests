@@ -1,5 +1,5 @@
 // The spec's rules, worked out a microsecond at a time. Nothing here calls the program's code.
-import ./plan { Plan }
+import ./plan { Chain, Plan }
 import ./timing { Slot }
 
 pub fn is_running(slot: Slot, time: Int) -> Bool {
@@ -81,4 +81,32 @@ fn last_slot_is_valid(plan: Plan, slots: [Slot]) -> Bool {
     chain => chain.steps.max() != last
       or slowest_reading(chain.steps.map(step => slots[step])) <= chain.deadline
   )
+}
+
+// The same, for a plan from `samples.axes` or some of its chains, which is too large for that. Some
+// axis is the furthest from the shared task, and has to wait for all of the others.
+pub fn axes_have_table(plan: Plan) -> Bool {
+  for resource in 0..plan.resources.size {
+    busy = plan.jobs.sum(job => if job.resource == resource { job.duration } else { 0 })
+    if busy > plan.jobs[0].period { return false }
+  }
+
+  var left = plan.chains
+  while not left.is_empty() {
+    everyone = left.sum(chain => time_waited_for(plan, chain))
+    furthest = left.find_where(
+      chain => chain.steps.sum(step => plan.jobs[step].duration)
+          + everyone
+          - time_waited_for(plan, chain)
+        <= chain.deadline
+    ) else return false
+    _ = left.remove(furthest)
+  }
+
+  true
+}
+
+// The duration of the axis's message if it has one, and otherwise of its task.
+pub fn time_waited_for(plan: Plan, chain: Chain) -> Int {
+  plan.jobs[if chain.steps[1] == 0 { chain.steps[0] } else { chain.steps[1] }].duration
 }

@@ -118,3 +118,72 @@ fn free_slot(plan: Plan, slots: [Slot], job: Job, from: Int) -> Slot? {
 
   none
 }
+
+// Chains that all begin with the first job, or all end with it. Each has a task on the same
+// controller, or each has a message and a task on a controller of its own. Their deadlines can be
+// met in some order, which is often the only one, and which leaves half of the period free.
+pub fn axes(edit rng: random.Rng, count: Int, period: Int) -> Plan {
+  (has_messages, is_reversed) = (rng.below(2) == 0, rng.below(2) == 0)
+  longest = max(period / (2 * count + 2), 1)
+  slack = [0, 0, 0, longest, 2 * period][rng.below(5)]
+  hub = Job { name: "hub", kind: :task, resource: 1, period, duration: rng.between(1, longest) }
+  var plan = Plan { resources: ["network", "main"], jobs: [hub] }, waited = 0
+  for index in 0..count {
+    duration = rng.between(1, longest)
+    var steps: List<Size> = [0, plan.jobs.size]
+    if has_messages {
+      plan.jobs.push(Job {
+        name: "set{index}",
+        kind: :message,
+        resource: network,
+        period,
+        duration,
+      })
+
+      steps.push(plan.jobs.size)
+      plan.jobs.push(Job {
+        ..hub,
+        name: "axis{index}",
+        resource: plan.resources.size,
+        duration: rng.between(1, period / 4),
+      })
+
+      plan.resources.push("drive{index}")
+    } else {
+      plan.jobs.push(Job { ..hub, name: "axis{index}", duration })
+    }
+
+    if is_reversed { steps.reverse() }
+    delay = waited + steps.sum(step => plan.jobs[step].duration)
+    deadline = delay + rng.between(0, slack) * rng.below(2)
+    plan.chains.push(Chain { name: "follow{index}", deadline, steps })
+    waited += duration
+  }
+
+  rng.shuffle(edit plan.chains)
+  plan
+}
+
+// Adds light work that leaves the axes as they are: some of it fixed, some on their controllers and
+// the network, a chain with no slack, and a slow one from their shared task.
+pub fn with_easy_work(edit rng: random.Rng, axes: Plan) -> Plan {
+  var plan = axes
+  (period, first, aside) = (axes.jobs[0].period, axes.jobs.size, axes.resources.size)
+  plan.resources.push("aside")
+  for index, resource in [1, network, aside, network, aside, 1, network, aside - 1] {
+    plan.jobs.push(Job {
+      name: "easy{index}",
+      kind: if resource == network { :message } else { :task },
+      resource,
+      period: if index < 3 { period } else { period * rng.between(1, 2) },
+      duration: rng.between(1, period / 100),
+      fixed: if index < 5 { none } else { index * period / 100 },
+    })
+  }
+
+  steps: List<Size> = [first, first + 1, first + 2]
+  deadline = steps.sum(step => plan.jobs[step].duration)
+  plan.chains.push(Chain { name: "prompt", deadline, steps })
+  plan.chains.push(Chain { name: "slow", deadline: 5 * period, steps: [0, first + 3, first + 4] })
+  plan
+}

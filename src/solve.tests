@@ -101,3 +101,97 @@ test "on a real machine, each job of a conflict is needed, and the suggested dea
 
   expect searched > 3
 }
+
+// One or two axes get a little less time than they did.
+fn hurried(edit rng: random.Rng, axes: Plan) -> Plan {
+  var plan = axes
+  for _ in 0..rng.between(1, 2) {
+    chain = rng.below(plan.chains.size)
+    plan.chains[chain].deadline = max(plan.chains[chain].deadline - rng.between(1, 20), 1)
+  }
+
+  plan
+}
+
+// Every chain gets the longest of the deadlines, less a little.
+fn with_one_deadline(edit rng: random.Rng, axes: Plan) -> Plan {
+  longest = axes.chains.map(chain => chain.deadline).max() else panic("there are axes")
+  deadline = max(longest - rng.between(1, 20), 1)
+  Plan { ..axes, chains: axes.chains.map(chain => Chain { ..chain, deadline }) }
+}
+
+test "the model of many axes agrees with trying every table" {
+  var rng = random.new(each(70..74)), tables = 0, conflicts = 0
+  for _ in 0..100 {
+    var plan = samples.axes(edit rng, count: rng.between(1, 3), period: rng.between(4, 6))
+    for edit job in plan.jobs { job.duration += rng.below(3) / 2 }
+    for edit chain in plan.chains { chain.deadline += rng.below(4) }
+
+    has_table = model.has_table(plan)
+    expect model.axes_have_table(plan) == has_table
+    if has_table { tables += 1 } else { conflicts += 1 }
+  }
+
+  expect tables > 20 and conflicts > 10
+}
+
+// Expects a table if the axes have one, and otherwise just the lines and deadlines that are needed.
+// Returns how many chains were named.
+fn expect_answer_for(axes: Plan, plan: Plan) -> Size {
+  answer = solve(plan, 10)
+  if model.axes_have_table(axes) {
+    expect answer is :table(_)
+    return 0
+  }
+
+  :conflict(found) = answer else panic("expected a conflict")
+  part = found.part
+  expect includes(Plan { ..axes, resources: plan.resources }, part)
+  expect found.is_minimal and not model.axes_have_table(part)
+  expect part.all_jobs().all(job => part.chains.any(chain => chain.steps.has(job)))
+
+  :deadlines(needed) = found.reason else panic("expected deadlines")
+  for index, need in needed {
+    others = part.chains.filter(chain => chain != part.chains[index])
+    expect model.axes_have_table(Plan { ..part, chains: others })
+    expect need.is_enough and model.axes_have_table(model.with_deadline(part, index, need.deadline))
+    expect not model.axes_have_table(model.with_deadline(part, index, need.deadline - 1))
+  }
+
+  part.chains.size
+}
+
+test "up to 32 axes get a table or an exact conflict, with or without easy work" {
+  count = each(2, 5, 9, 20, 32)
+  has_easy_work = each(false, true)
+  var rng = random.new(count), most_named = 0
+  for _ in 0..5 {
+    in_time = samples.axes(edit rng, count, period: [4000, 1_000_000][rng.below(2)])
+    for axes in [in_time, hurried(edit rng, in_time), with_one_deadline(edit rng, in_time)] {
+      plan = if has_easy_work { samples.with_easy_work(edit rng, axes) } else { axes }
+      most_named = max(most_named, expect_answer_for(axes, plan))
+    }
+  }
+
+  expect most_named > count / 2
+}
+
+test "all of 32 axes are named if none can go last, even with the longest period" {
+  var rng = random.new(each(0..4))
+  var plan = samples.axes(edit rng, count: 32, period: each(4000, timing.max_time))
+  everyone = plan.chains.sum(chain => model.time_waited_for(plan, chain))
+  plan.chains = plan.chains.map(chain => {
+    others = everyone - model.time_waited_for(plan, chain)
+    Chain { ..chain, deadline: others + chain.steps.sum(step => plan.jobs[step].duration) - 1 }
+  })
+
+  expect expect_answer_for(plan, plan) == 32
+}
+
+test "32 axes get their table, though often just one order fits" {
+  var rng = random.new(each(0..4))
+  for _ in 0..25 {
+    plan = samples.axes(edit rng, count: 32, period: 4000)
+    expect has_checked_table(plan) and has_checked_table(samples.with_easy_work(edit rng, plan))
+  }
+}
