@@ -4,6 +4,7 @@ part proofs/shortage
 import ./plan { Job, Plan }
 import ./timetable { has_no_table, is_table }
 import ./timing { Length, Slot, never_overlap, start_of }
+import ./work { is_running, never_run_at_once, run_at, take_turns, total_work_by, work_by }
 
 pub type Shortage =
   | period  // One job takes longer than its period.

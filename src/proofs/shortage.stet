@@ -1,80 +1,5 @@
-// Why a shortage rules out every table. Slots that never run at once do at most a microsecond of
-// work in each microsecond, so the work in a window can't add up to more than its length.
+// Why a shortage rules out every table: the work in a window can't add up to more than its length.
 part of shortage
-
-spec fn is_running(slot: Slot, time: Int) -> Bool {
-  (time - slot.offset).floor_mod(slot.period) < slot.duration
-}
-
-spec fn take_turns(slots: [Slot]) -> Bool {
-  every second in 0..slots.size, first in 0..second {
-    never_run_at_once(slots[first], slots[second])
-  }
-}
-
-spec data Time { micros: Int }
-
-spec fn never_run_at_once(a: Slot, b: Slot) -> Bool {
-  opaque
-  every time: Time {
-    not (is_running(a, time.micros) and is_running(b, time.micros))
-  }
-}
-
-// The number of the latest run to have started.
-spec fn run_at(slot: Slot, time: Int) -> Int { (time - slot.offset).floor_div(slot.period) }
-
-// The work that's been done between the slot's offset and `time`.
-spec fn work_by(slot: Slot, time: Int) -> Int {
-  opaque
-  run_at(slot, time) * slot.duration
-    + min((time - slot.offset).floor_mod(slot.period), slot.duration)
-}
-
-spec fn total_work_by(slots: [Slot], time: Int) -> Int { slots.sum(slot => work_by(slot, time)) }
-
-proof fn work_in_whole_periods(slot: Slot, time: Int, length: Int) {
-  require length % slot.period == 0
-  claim run_at(slot, time + length) == run_at(slot, time) + length / slot.period
-  claim work_by(slot, time + length) == work_by(slot, time) + length / slot.period * slot.duration
-}
-
-proof fn one_at_a_time(slots: [Slot], time: Int) {
-  require take_turns(slots), every slot in slots { slot.duration <= slot.period }
-  claim total_work_by(slots, time + 1) - total_work_by(slots, time)
-    <= if any slot in slots { is_running(slot, time) } { 1 } else { 0 }
-
-  if slots.last() is some(last) {
-    spec rest = slots[..slots.size - 1]
-    one_at_a_time(rest, time)
-  }
-}
-
-proof fn work_takes_time(slots: [Slot], start: Int, length: Int) {
-  require length >= 0, take_turns(slots), every slot in slots { slot.duration <= slot.period }
-  claim total_work_by(slots, start + length) - total_work_by(slots, start) <= length
-
-  if length > 0 {
-    work_takes_time(slots, start, length - 1)
-    one_at_a_time(slots, start + length - 1)
-  }
-}
-
-proof fn apart_in_turns(a: Slot, b: Slot, beat: Length) {
-  require a.period % beat == 0, b.period % beat == 0
-  require a.duration <= (b.offset - a.offset).floor_mod(beat) <= beat - b.duration
-  claim never_run_at_once(a, b)
-
-  prove every time: Time {
-    not (is_running(a, time.micros) and is_running(b, time.micros))
-  } by {
-    spec into_a = (time.micros - a.offset).floor_mod(a.period)
-    spec into_b = (time.micros - b.offset).floor_mod(b.period)
-    spec beats =
-      run_at(a, time.micros) * (a.period / beat) - run_at(b, time.micros) * (b.period / beat)
-    prove b.offset - a.offset == into_a - into_b + beats * beat
-  }
-}
 
 // The slot as it looks once the windows are laid over each other.
 spec fn folded(slot: Slot, window: Length) -> Slot {
@@ -87,7 +12,7 @@ proof fn folded_take_turns(a: Slot, b: Slot, window: Length) {
   claim a.duration <= folded(a, window).period and b.duration <= folded(b, window).period
 
   timing.apart_in_every_beat(a, b)
-  apart_in_turns(folded(a, window), folded(b, window), a.period.gcd(b.period))
+  work.apart_in_turns(folded(a, window), folded(b, window), a.period.gcd(b.period))
 }
 
 proof fn all_fit_in_window(plan: Plan, slots: [Slot], window: Length) {
@@ -108,7 +33,7 @@ proof fn all_fit_in_window(plan: Plan, slots: [Slot], window: Length) {
     folded_take_turns(slots[first], slots[second], window)
   }
 
-  work_takes_time(picture, 0, window)
+  work.work_takes_time(picture, 0, window)
   work_in_window(plan.jobs, picture, window)
 }
 
@@ -123,7 +48,7 @@ proof fn work_in_window(jobs: [Job], picture: [Slot], window: Length) {
 
   if picture.last() is some(last) {
     work_in_window(jobs[..jobs.size - 1], picture[..jobs.size - 1], window)
-    work_in_whole_periods(last, 0, window)
+    work.work_in_whole_periods(last, 0, window)
   }
 }
 
@@ -166,7 +91,7 @@ proof fn work_between_fences(slots: [Slot], window: Length, shortest: Length, st
   if slots.last() is some(last) {
     work_between_fences(slots[..slots.size - 1], window, shortest, start)
     if window % last.period == 0 {
-      work_in_whole_periods(last, start, window)
+      work.work_in_whole_periods(last, start, window)
     } else {
       whole_runs_between(last, start, start + window, shortest)
     }
@@ -203,7 +128,7 @@ proof fn runs_in_windows(slots: [Slot], fence: Size, shortest: Length, count: In
     fenced_off(slots, fence, shortest, count - 1)
     fenced_off(slots, fence, shortest, count)
     work_between_fences(slots, window, shortest, start)
-    work_takes_time(slots, start, window)
+    work.work_takes_time(slots, start, window)
   }
 }
 
@@ -226,7 +151,7 @@ proof fn totals_of_jobs(jobs: [Job], slots: [Slot], window: Length, cycle: Lengt
 
   if slots.last() is some(last) {
     totals_of_jobs(jobs[..jobs.size - 1], slots[..jobs.size - 1], window, cycle, start)
-    work_in_whole_periods(last, start, cycle)
+    work.work_in_whole_periods(last, start, cycle)
   }
 }
 
@@ -254,7 +179,7 @@ proof fn all_fit_in_gaps(plan: Plan, slots: [Slot], fence: Size, cycle: Length, 
     never_run_at_once(slots[first], slots[second])
   } by {
     timing.apart_in_every_beat(slots[first], slots[second])
-    apart_in_turns(slots[first], slots[second], slots[first].period.gcd(slots[second].period))
+    work.apart_in_turns(slots[first], slots[second], slots[first].period.gcd(slots[second].period))
   }
 
   runs_in_windows(slots, fence, shortest, cycle / window)
