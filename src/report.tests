@@ -159,8 +159,9 @@ test "each chain of a conflict is given its own least deadline" {
 }
 
 test "a suggested deadline that may still be too short has a warning" {
-  // The last of the six can't end until 610 us, but it takes a long search to show that.
-  var text = "controller a\ntask sense on a every 10ms takes 10us\n"
+  // The last of the six can't end until 610 us. With two periods, it takes a long search to show
+  // that.
+  var text = "controller a\ntask sense on a every 20ms takes 10us\n"
   for axis in 0..6 {
     text += "task drive{axis} on a every 10ms takes 100us\n"
     text += "chain axis{axis} within 600us: sense -> drive{axis}\n"
@@ -173,6 +174,9 @@ test "a suggested deadline that may still be too short has a warning" {
     "A higher --effort may show how much more.",
     "The rest of the plan may have other conflicts.",
   ]
+
+  expect reason_in(solve.solve(parse(text.replace("20ms", "10ms")), 1))[0]
+    == "With no other change, chain axis0 would need a deadline of at least 610 us."
 }
 
 test "wherever the effort runs out, a deadline that's suggested with no warning is enough" {

@@ -3,6 +3,7 @@ import ./budget { Budget }
 import ./crowding
 import ./exhaustive
 import ./plan { Plan }
+import ./queue
 import ./repair { Repair }
 import ./timetable { has_no_table }
 import ./timing { Offset }
@@ -19,6 +20,10 @@ pub fn decide(plan: Plan, edit budget: Budget) -> Verdict {
 
   budget.spend(plan.jobs.size * plan.jobs.size)
   if crowding.find(plan) is some(crowded) { return :impossible(plan.only(crowded.jobs)) }
+
+  for each in queue.all_in(plan) {
+    if each.overdue_part(plan) is some(part) { return :impossible(part) }
+  }
 
   var quick = Repair(plan), turn = 10_000
   while not budget.is_spent() {
