@@ -4,10 +4,12 @@
 // meets the deadlines, then so does the one with the most urgent step nearest to the shared task.
 part proofs/queue
 
+import ./budget { Budget }
 import ./delay { arrival, next_start }
 import ./plan { Chain, Job, Plan }
+import ./push { to_clear }
 import ./timetable { has_no_table, is_table }
-import ./timing { Slot }
+import ./timing { Offset, Slot }
 import ./work { never_run_at_once, total_work_by, work_by }
 
 // Whether the steps run after the shared task or before it.
@@ -18,7 +20,7 @@ type Side = after | before
 type Turn { shared: Size, job: Size, window: Int }
 
 // The turns are for different jobs, and the most urgent is first. Each comes with its chain.
-pub type Queue { shared: Size, side: Side, turns: List<(Size, Turn)> }
+pub type Queue { pub readonly shared: Size, side: Side, turns: List<(Size, Turn)> }
 
 // Returns none if the chain has just one step, or several periods.
 fn turn_in(chain: Chain, jobs: [Job], side: Side) -> Turn? {
@@ -103,4 +105,63 @@ fn is_overdue(plan: Plan, side: Side) -> Bool {
 
 fn is_rival(a: Turn, b: Turn, jobs: [Job]) -> Bool {
   a.shared == b.shared and a.job != b.job and jobs[a.job].resource == jobs[b.job].resource
+}
+
+// A search soon tries every order of a shorter one, and may need its freedom to fit other work in.
+pub fn Queue.is_long(self) -> Bool { @turns.size > 4 }
+
+// Fixes the shared task's offset, and its steps back to back beside it. It starts at `from`, or as
+// soon after as the jobs that are already fixed allow. If they never do, the plan stays as it is.
+pub fn Queue.line_up(self, edit plan: Plan, from: Offset, edit budget: Budget) {
+  period = plan.jobs[@shared].period
+  leads = @leads(plan.jobs)
+  var start = Int(from)
+  while start < from + period and not budget.is_spent() {
+    budget.spend(leads.size * plan.jobs.size)
+    var by = 0
+    for (job, lead) in leads { by = max(by, to_suit_fixed(plan.jobs, job, start + lead)) }
+    if by == 0 {
+      for (job, lead) in leads {
+        plan.jobs[job].fixed = Offset((start + lead).floor_mod(period))
+      }
+
+      return
+    }
+
+    start += by
+  }
+}
+
+// Each job, with its offset minus the shared task's.
+fn Queue.leads(self, jobs: [Job]) -> List<(Size, Int)> {
+  var leads: List<(Size, Int)> = [(@shared, 0)], taken = 0
+  for (_, turn) in @turns {
+    duration = jobs[turn.job].duration
+    lead = match @side {
+      :after => jobs[@shared].duration + taken
+      :before => -taken - duration
+    }
+
+    leads.push((turn.job, lead))
+    taken += duration
+  }
+
+  leads
+}
+
+// How much later than `offset` the job has to start, at least, to keep its own fixed offset or to
+// clear a fixed job.
+fn to_suit_fixed(jobs: [Job], index: Size, offset: Int) -> Int {
+  job = jobs[index]
+  if job.fixed is some(fixed) { return (fixed - offset).floor_mod(job.period) }
+
+  for other in jobs {
+    if other.resource != job.resource { continue }
+
+    fixed = other.fixed else continue
+    by = to_clear(offset - fixed, job.duration, other.duration, job.period.gcd(other.period))
+    if by > 0 { return by }
+  }
+
+  0
 }

@@ -64,3 +64,28 @@ test "an overdue part never has a table, whatever else its chains do" {
 
   expect parts > 20
 }
+
+fn offsets_once_lined_up(plan: Plan, from: Offset) -> List<Int> {
+  var fixed = plan, budget = Budget { left: 10_000 }
+  for found in all_in(plan) { found.line_up(edit fixed, from, edit budget) }
+  fixed.jobs[..3].map(job => job.fixed else -1)
+}
+
+test "a queue is lined up with its most urgent step nearest, even across the end of the cycle" {
+  after = with_chains([(60, "hub -> left"), (40, "hub -> right")])
+  before = with_chains([(60, "left -> hub"), (40, "right -> hub")])
+  expect offsets_once_lined_up(after, from: 80) == [80, 20, 90]
+  expect offsets_once_lined_up(before, from: 40) == [40, 90, 10]
+}
+
+test "a queue that's lined up moves no fixed job, and overlaps none" {
+  var plan = with_chains([(60, "hub -> left"), (40, "hub -> right")])
+  plan.jobs[3].fixed = 150
+  expect offsets_once_lined_up(plan, from: 0) == [80, 20, 90]
+
+  plan.jobs[1].fixed = 25
+  expect offsets_once_lined_up(plan, from: 0) == [85, 25, 95]
+
+  plan.jobs[1].fixed = 10
+  expect offsets_once_lined_up(plan, from: 0) == [-1, 10, -1]
+}

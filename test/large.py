@@ -37,7 +37,8 @@ def job_line(name, resource, period, duration):
 
 
 def plan_of(jobs, chains):
-    lines = [f"controller {name}" for name in CONTROLLERS]
+    others = {resource for resource, _, _ in jobs.values()} - {"Network", *CONTROLLERS}
+    lines = [f"controller {name}" for name in CONTROLLERS + sorted(others)]
     for name, (resource, period, duration) in jobs.items():
         lines.append(job_line(name, resource, period, duration))
     for name, (deadline, steps) in chains.items():
@@ -45,9 +46,11 @@ def plan_of(jobs, chains):
     return "\n".join(lines)
 
 
-def run(plan, *options):
-    return subprocess.run([os.environ["PROGRAM"], "-", *options], input=plan, text=True,
-                          stdout=subprocess.PIPE, check=True).stdout
+def run(plan, *options, exit_code=0):
+    done = subprocess.run([os.environ["PROGRAM"], "-", *options], input=plan, text=True,
+                          stdout=subprocess.PIPE)
+    assert done.returncode == exit_code, done.stdout
+    return done.stdout
 
 
 def check_resource(section, jobs, offsets):
@@ -106,6 +109,20 @@ def jobs_for_spares(pinned):
             for n, (resource, period, duration) in enumerate(spares)}
 
 
+def make_axes(short_by):
+    """32 drives whose messages just fit in the order of their numbers, unless they're short."""
+    rng = random.Random(2)
+    jobs, chains, sent = {"encoder": ("motion", 10_000, 100)}, {}, 100
+    for n in range(32):
+        message, task = rng.randint(5, 15), rng.randint(20, 2000)
+        jobs[f"set{n}"] = ("Network", 10_000, message)
+        jobs[f"axis{n}"] = (f"drive{n}", 10_000, task)
+        sent += message
+        deadline = sent + task - (short_by if n == 31 else 0)
+        chains[f"follow{n}"] = (deadline, ["encoder", f"set{n}", f"axis{n}"])
+    return jobs, chains
+
+
 jobs, chains = make_machine()
 plan = plan_of(jobs, chains)
 output = run(plan)
@@ -119,3 +136,11 @@ assert len(added) == output.count("(spare)")
 fuller = pinned + "\n".join(job_line(name, *job) for name, job in added.items())
 later = check_table(run(fuller), jobs | added, chains)
 assert all(later[name] == offsets[name] for name in jobs), "filling the spare slots moved a job"
+
+axes, follows = make_axes(short_by=0)
+check_table(run(plan_of(jobs | axes, chains | follows)), jobs | axes, chains | follows)
+
+axes, follows = make_axes(short_by=1)
+conflict = run(plan_of(jobs | axes, chains | follows), exit_code=1)
+assert re.findall(r"^  (?:task|message|chain) (\S+)", conflict, re.MULTILINE) == [*axes, *follows]
+assert "maybe more" not in conflict and "no part" not in conflict, conflict
