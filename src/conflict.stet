@@ -138,6 +138,8 @@ fn least_deadline(part: Plan, chain: Size, edit budget: Budget) -> Need {
     invariant has_no_table(if_due_in(too_short, part, chain))
     invariant trial == if_due_in(trial.chains[chain].deadline, part, chain)
 
+    if budget.is_spent() { return Need { deadline: too_short + 1, is_enough: false } }
+
     middle = (too_short + highest) / 2
     trial.chains[chain].deadline = middle
     verdict = budget.lend(budget.left / 4, (edit share) => search.decide(trial, edit share))
