@@ -85,6 +85,7 @@ fn is_overdue(plan: Plan, side: Side) -> Bool {
 
   var turns = List<Turn>()
   for chain in plan.chains {
+    // Each chain so far has a turn, and they all compete with each other.
     invariant are_one_queue(turns, plan, side)
 
     turn = turn_in(chain, plan.jobs, side) else return false

@@ -58,10 +58,6 @@ proof fn runs_soon_after(plan: Plan, slots: [Slot], chain: Chain, turn: Turn, le
   spec start = path[0].offset
   prove delay.delay_of(path, 0) <= chain.deadline
   later_steps_take_time(chain.steps, plan.jobs, path, start, 2)
-  prove arrival(path[..1], start) == start + path[0].duration
-  prove arrival(path[..2], start)
-    == next_start(path[1], start + path[0].duration) + path[1].duration
-  prove time_for(chain.steps[..2], plan.jobs) == path[0].duration + path[1].duration
 }
 
 proof fn runs_soon_before(plan: Plan, slots: [Slot], chain: Chain, turn: Turn, length: Int) {
@@ -76,7 +72,6 @@ proof fn runs_soon_before(plan: Plan, slots: [Slot], chain: Chain, turn: Turn, l
   spec shared_start = next_start(path[count + 1], own_start + path[count].duration)
   prove delay.delay_of(path, 0) <= chain.deadline
   prove arrival(path[..count + 1], start) == own_start + path[count].duration
-  prove arrival(path, start) == shared_start + path[count + 1].duration
   later_steps_take_time(chain.steps[..count], plan.jobs, path[..count], start, 0)
   prove time_for(chain.steps, plan.jobs)
     == time_for(chain.steps[..count], plan.jobs) + path[count].duration + path[count + 1].duration
