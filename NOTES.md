@@ -12,6 +12,8 @@ None.
 5. Room that I'm shown is really free, so a task that I add there moves nothing else.
 6. The same plan always gives the same table, with the same effort and version of the program.
 7. No table that I'm given has two controllers sending one message.
+8. The list of changes is true and complete: whatever it doesn't name runs exactly where it did.
+9. Unless I'm told that fewer moves may be enough, no table for my plan moves fewer.
 
 ## Other rules
 - A chain's delay runs from the start of the sensor's task to the end of the motor's task. An event
@@ -48,3 +50,11 @@ None.
   gives up at once, and names the chain that it got to.
 - `% busy` leaves out the spare slots, and is rounded up.
 - `--pin` doesn't keep the plan's comments. Without a table, it changes nothing in the output.
+- `--keep` matches the names of jobs and controllers as a plan does, so invisible characters and the
+  way an accent is typed don't count. What's removed is printed as OLD spells it, and the rest as
+  PLAN does.
+- What's a mistake in any plan is one in OLD too, even in a chain, though its chains aren't used.
+  That includes a message with two senders, and having no jobs. An error calls `-` standard input.
+- With `--keep`, the fewest moves come after deadlines and before room.
+- The search for fewer moves gets as much effort again as the search for a table. It also runs if
+  that search gave up, so `--keep` may find a table where there's exit code 3 without it.
