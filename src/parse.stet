@@ -14,6 +14,7 @@ type Parser {
   chains: Names = Names {},
   senders: Map<Size, Size> = Map(),  // The controller of each message that's in a chain.
   cycle: Length = 1,
+  needs_offsets: Bool,
 }
   claim every chain in @plan.chains { is_sent_as_in(@senders, @plan.jobs, chain.steps) }
 
@@ -42,7 +43,7 @@ fn Names.add(edit self, name: Str) {
 }
 
 // Leaves out invisible characters, and joins each accent to its letter.
-fn as_seen(name: Str) -> Text {
+pub fn as_seen(name: Str) -> Text {
   var visible = ""
   for c in name.chars {
     if not unicode.is_default_ignorable(c) { visible.push_char(c) }
@@ -54,7 +55,16 @@ fn as_seen(name: Str) -> Text {
 pub fn parse(text: Str) -> Plan uses nothing {
   claim if succeeds { result.has_one_sender_each() }
 
-  var parser = Parser {}
+  read_lines(text, needs_offsets: false)
+}
+
+// Reads a plan in which every task and message has an `at`.
+pub fn parse_pinned(text: Str) -> Plan uses nothing { read_lines(text, needs_offsets: true) }
+
+fn read_lines(text: Str, needs_offsets: Bool) -> Plan {
+  claim if succeeds { result.has_one_sender_each() }
+
+  var parser = Parser { needs_offsets }
   for index, line in text.lines() {
     parser.add_line(line) catch mistake {
       fail Invalid { line: index + 1, message: mistake.message }
@@ -137,6 +147,9 @@ fn Parser.add_job(
   }
 
   match rest {
+    [] if @needs_offsets => fail Mistake {
+      message: "{name} needs an at, as in the plan that --pin prints",
+    }
     [] => {}
     ["at", offset] => job.fixed = parse_offset(offset, job.period)
     else => fail Mistake { message: expected_form(kind.name) }

@@ -265,3 +265,18 @@ test "a malformed line is answered with its form" {
   expect mistake_in("tsak").starts_with("a line has to begin with")
   expect mistake_in("controller \u{1b}[2J") == "the line has a control character"
 }
+
+test "a pinned plan needs an offset for every job, but they needn't make a table" {
+  text = """
+    controller a
+    task long on a every 1ms takes 2ms at 0us
+    task short on a every 1ms takes 1us at 0us
+    chain late within 1us: long -> short
+
+    """
+  expect parse_pinned(text) == parse(text)
+  expect parse_pinned(text + "message m every 1ms takes 1us\nnonsense") fails Invalid {
+    line: 5,
+    message: "m needs an at, as in the plan that --pin prints",
+  }
+}
