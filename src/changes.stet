@@ -45,3 +45,5 @@ pub fn Changes.new(running: Plan, plan: Plan, table: Timetable) -> Changes {
   (before, after) = (identities(running), identities(plan))
   Changes { running, fates, removed: running.all_jobs().filter(job => not after.has(before[job])) }
 }
+
+pub fn Changes.moved_count(self) -> Size { @fates.count(fate => fate is :moved(_)) }

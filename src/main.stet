@@ -1,8 +1,9 @@
-// cycletable PLAN [--pin] [--effort N]
+// cycletable PLAN [--keep OLD] [--pin] [--effort N]
 import cli
 import io
 import system
 import ./parse
+import ./plan { Plan }
 import ./report
 import ./solve { Answer, Effort }
 
@@ -17,14 +18,15 @@ import ./solve { Answer, Effort }
 // Exits with 0 for a table, 1 if there's none, 2 for an error, and 3 if the search gave up.
 data Options {
   plan: cli.FileOrDash,
-  pin: Bool,            // print the table as a plan with every offset fixed, to add to later
-  effort: Effort = 10,  // how long to search, in units of roughly a second
+  keep: cli.FileOrDash?,  // move as little as possible from OLD, which --pin printed
+  pin: Bool,              // print the table as a plan with every offset fixed, to add to later
+  effort: Effort = 10,    // how long to search, in units of roughly a second
 }
 
-Options is cli.Cli { plan as "PLAN", effort as "--effort N" }
+Options is cli.Cli { plan as "PLAN", keep as "--keep OLD", effort as "--effort N" }
 
 table exit_code(answer: Answer) -> u8 {
-  :table(_)                                 => 0
+  :table(_) or :changed(_, _, _)            => 0
   :conflict(_)                              => 1
   :undecided(_) or :too_many_readings(_, _) => 3
 }
@@ -33,22 +35,42 @@ table exit_code(answer: Answer) -> u8 {
 fn report_error(message: Str) -> u8 { io.report(2, "cycletable: {system.unquoted_line(message)}") }
 
 // No table is made for a plan in which two controllers send one message.
-claim before solve.solve(plan, _) { plan.has_one_sender_each() }
+claim before solve.solve(plan, _, _) { plan.has_one_sender_each() }
+
+type Unusable { message: Text }
+
+// Reads PLAN, or OLD if `is_running`. A mistake in OLD comes with the name of its file.
+fn read_plan(file: cli.FileOrDash, is_running: Bool) -> Plan {
+  claim if succeeds and not is_running { result.has_one_sender_each() }
+
+  name = if file.file() is none { "standard input" } else { file.text() }
+  source = if is_running { "{name}: " } else { "" }
+  input = io.reader_or_stdin(file.path()).read_all() catch e { fail Unusable { message: "{e}" } }
+  text = input.utf8() else fail Unusable { message: "{source}the plan has to be saved as UTF-8" }
+  plan = (if is_running { parse.parse_pinned(text) } else { parse.parse(text) }) catch e {
+    fail Unusable { message: "{source}line {e.line}: {e.message}" }
+  }
+
+  if plan.jobs.is_empty() {
+    fail Unusable { message: "{source}the plan has no tasks or messages" }
+  }
+
+  plan
+}
 
 fn main() -> u8 {
   options = cli.read<Options>("cycletable") catch e { return cli.report(e) }
-  input = io.reader_or_stdin(options.plan.path()).read_all() catch e { return report_error("{e}") }
-  text = input.utf8() else return report_error("the plan has to be saved as UTF-8")
-  plan = parse.parse(text) catch e { return report_error("line {e.line}: {e.message}") }
-  if plan.jobs.is_empty() { return report_error("the plan has no tasks or messages") }
-
-  answer = solve.solve(plan, options.effort)
-  output = if options.pin and answer is :table(table) {
-    report.pinned_plan(table)
-  } else {
-    report.describe(answer)
+  if options.keep is some(file) and file.file() is none and options.plan.file() is none {
+    return report_error("PLAN and OLD can't both be standard input")
   }
 
+  plan = read_plan(options.plan, is_running: false) catch e { return report_error(e.message) }
+  running = options.keep.map(file => read_plan(file, is_running: true)) catch e {
+    return report_error(e.message)
+  }
+
+  answer = solve.solve(plan, options.effort, running)
+  output = if options.pin { report.describe_pinned(answer) } else { report.describe(answer) }
   io.write_stdout(output) catch e { return report_error("the output is incomplete: {e}") }
 
   exit_code(answer)

@@ -390,3 +390,190 @@ test "a damaged plan gets an error or an answer" (position: u16, new_byte: u8?) 
     () => report.describe(solve.solve(plan, 1)).size,
   )
 }
+
+const running = """
+  controller infeed
+  controller sealer
+  task read_mark on infeed every 1000us takes 100us at 0us
+  task read_tension on infeed every 1000us takes 100us at 400us
+  message mark every 1000us takes 50us at 100us
+  task move_jaw on sealer every 1000us takes 300us at 150us
+  task log_jaw on sealer every 1000us takes 100us at 450us
+  # spare on network every 1000us takes 950us at 150us
+  # spare on infeed every 1000us takes 500us at 500us
+  # spare on sealer every 1000us takes 600us at 550us
+  chain cut within 450us: read_mark -> mark -> move_jaw
+
+  """
+
+fn expect_change(old_plan: Str, plan: Str, expected: CommandResult, options: Str = "") {
+  scenarios.run(
+    main,
+    autostart: false,
+    files: [("running.plan", old_plan), ("machine.plan", plan)],
+    () => {
+      expect run_command("machine.plan --keep running.plan {options}") == expected
+    },
+  )
+}
+
+test "lists what's added and removed, and keeps the rest" with scenarios {
+  plan = """
+    controller infeed
+    controller sealer
+    task read_mark on infeed every 1ms takes 100us
+    task read_tension on infeed every 1ms takes 100us
+    message mark every 1ms takes 50us
+    task move_jaw on sealer every 1ms takes 300us
+    task count_packs on sealer every 1ms takes 200us
+    chain cut within 450us: read_mark -> mark -> move_jaw
+    chain count within 500us: move_jaw -> count_packs
+
+    """
+  expect_change(running, plan, CommandResult {
+    stdout: """
+      The cycle is 1000 us long. All times are in microseconds.
+
+      Controller infeed, 20% busy
+        offset  duration  period  name
+             0       100    1000  read_mark
+           400       100    1000  read_tension
+           500       500    1000  (spare)
+
+      Controller sealer, 50% busy
+        offset  duration  period  name
+           150       300    1000  move_jaw
+           450       200    1000  count_packs
+           650       500    1000  (spare)
+
+      Network, 5% busy
+        offset  duration  period  name
+           100        50    1000  mark
+           150       950    1000  (spare)
+
+      Chains
+        worst delay  deadline  margin  chain
+                450       450       0  cut
+                500       500       0  count
+
+      Changes: 0 moved, 1 added, 1 removed, 4 kept
+        added count_packs on sealer at 450
+        removed log_jaw on sealer
+
+      """,
+  })
+}
+
+test "a new period or controller makes a job both added and removed" with scenarios {
+  plan = """
+    controller winder
+    controller sealer
+    controller infeed
+    task read_mark on infeed every 1ms takes 100us
+    message mark every 500us takes 50us
+    task read_tension on winder every 1ms takes 100us at 400us
+    task move_jaw on sealer every 1ms takes 300us
+    task log_jaw on sealer every 1ms takes 80us
+    chain cut within 450us: read_mark -> mark -> move_jaw
+
+    """
+  expect_change(running, plan, CommandResult {
+    stdout: """
+      The cycle is 1000 us long. All times are in microseconds.
+
+      Controller winder, 10% busy
+        offset  duration  period  name
+           400       100    1000  read_tension
+           500       900    1000  (spare)
+
+      Controller sealer, 38% busy
+        offset  duration  period  name
+           150       300    1000  move_jaw
+           450        80    1000  log_jaw
+           530       620    1000  (spare)
+
+      Controller infeed, 10% busy
+        offset  duration  period  name
+             0       100    1000  read_mark
+           100       900    1000  (spare)
+
+      Network, 10% busy
+        offset  duration  period  name
+           100        50     500  mark
+           150       450     500  (spare)
+
+      Chains
+        worst delay  deadline  margin  chain
+                450       450       0  cut
+
+      Changes: 0 moved, 2 added, 2 removed, 3 kept
+        added mark on network at 100
+        added read_tension on winder at 400
+        removed read_tension on infeed
+        removed mark on network
+
+      """,
+  })
+}
+
+test "a conflict is the same with --keep" with scenarios {
+  plan = """
+    controller infeed
+    controller sealer
+    task read_mark on infeed every 1ms takes 110us
+    task read_tension on infeed every 1ms takes 100us
+    message mark every 1ms takes 50us
+    task move_jaw on sealer every 1ms takes 300us
+    task log_jaw on sealer every 1ms takes 100us
+    chain cut within 450us: read_mark -> mark -> move_jaw
+
+    """
+  expect_change(running, plan, CommandResult {
+    exit_code: 1,
+    stdout: """
+      No table exists. These don't fit together:
+
+        controller infeed
+        controller sealer
+        task read_mark on infeed every 1000us takes 110us
+        message mark every 1000us takes 50us
+        task move_jaw on sealer every 1000us takes 300us
+        chain cut within 450us: read_mark -> mark -> move_jaw
+
+      With no other change, chain cut would need a deadline of at least 460 us.
+      The rest of the plan may have other conflicts.
+
+      """,
+  })
+}
+
+test "a mistake in OLD names its file, and comes after one in PLAN" with scenarios {
+  with_tool(() => {
+    scenarios.write_file("running.plan", running.replace("50us at 100us", "50us"))
+    no_offset = "line 5: mark needs an at, as in the plan that --pin prints"
+    expect run_command("small.plan --keep running.plan") == error("running.plan: {no_offset}")
+    expect run_command("- --keep running.plan", input: small_plan.replace("1451us", "1us"))
+      == error("running.plan: {no_offset}")
+    expect run_command("- --keep running.plan", input: "controller")
+      == error("line 1: expected: controller NAME")
+    expect run_command("- --keep x", input: "") == error("the plan has no tasks or messages")
+
+    expect run_command("small.plan --keep x") == error("\"x\": no such file or folder")
+    expect run_command("small.plan --keep -", input: "")
+      == error("standard input: the plan has no tasks or messages")
+    scenarios.write_file("latin1.plan", concat(["controller F", [u8(0xfc)], "ller"]))
+    expect run_command("small.plan --keep latin1.plan")
+      == error("latin1.plan: the plan has to be saved as UTF-8")
+    expect run_command("- --keep -", input: running)
+      == error("PLAN and OLD can't both be standard input")
+  })
+}
+
+test "what's pinned with --keep can be the next OLD" with scenarios {
+  with_tool(() => {
+    pinned = run_command("small.plan --pin").stdout
+    unchanged = pinned + "# Changes: 0 moved, 0 added, 0 removed, 3 kept\n"
+    expect run_command("small.plan --keep - --pin", input: pinned).stdout == unchanged
+    expect run_command("small.plan --keep - --pin", input: unchanged).stdout == unchanged
+  })
+}

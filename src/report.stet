@@ -1,5 +1,6 @@
 // The text that the engineer reads. Numbers have no separators, which differ between countries.
 import unicode
+import ./changes { Changes }
 import ./conflict { Conflict, Reason }
 import ./parse { parse }
 import ./plan { Chain, Job, Plan, network }
@@ -9,6 +10,8 @@ import ./timetable { Timetable }
 pub fn describe(answer: Answer) -> Text uses nothing {
   match answer {
     :table(table) => describe_table(table)
+    :changed(table, changes, is_fewest) =>
+      describe_table(table) + "\n" + describe_changes(table, changes, is_fewest)
     :conflict(conflict) => describe_conflict(conflict)
     :undecided(hardest) =>
       "No table was found, but one may exist. These were the hardest to place:\n\n"
@@ -17,6 +20,16 @@ pub fn describe(answer: Answer) -> Text uses nothing {
     :too_many_readings(chain, readings) =>
       "No table was tried. Chain {chain} has {readings} readings to check before it repeats.\n"
         + "Choose periods that divide each other, or a higher --effort.\n"
+  }
+}
+
+// What `--pin` prints. Without a table, that's the usual text.
+pub fn describe_pinned(answer: Answer) -> Text uses nothing {
+  match answer {
+    :table(table) => pinned_plan(table)
+    :changed(table, changes, is_fewest) =>
+      pinned_plan(table, comment: describe_changes(table, changes, is_fewest))
+    :conflict(_) | :undecided(_) | :too_many_readings(_, _) => describe(answer)
   }
 }
 
@@ -64,6 +77,32 @@ fn describe_chains(table: Timetable) -> Text {
   "Chains\n" + indent(unicode.format_table(rows, [:right, :right, :right]))
 }
 
+fn describe_changes(table: Timetable, changes: Changes, is_fewest: Bool) -> Text {
+  var moved = List<Text>(), added = List<Text>(), kept = 0
+  for job, fate in changes.fates {
+    offset = table.slots[job].offset
+    match fate {
+      :kept => kept += 1
+      :moved(from) =>
+        moved.push("  moved {name_and_place(table.plan, job)} from {from} to {offset}\n")
+      :added => added.push("  added {name_and_place(table.plan, job)} at {offset}\n")
+    }
+  }
+
+  removed = changes.removed.map(job => "  removed {name_and_place(changes.running, job)}\n")
+  "Changes: {moved.size} moved, {added.size} added, {removed.size} removed, {kept} kept\n"
+    + (moved + added + removed).join("")
+    + if is_fewest {
+      ""
+    } else {
+      "Fewer moves may be enough. A higher --effort may find them.\n"
+    }
+}
+
+fn name_and_place(plan: Plan, job: Size) -> Text {
+  "{plan.jobs[job].name} on {plan.resources[plan.jobs[job].resource]}"
+}
+
 fn describe_conflict(conflict: Conflict) -> Text {
   var text = "No table exists. These don't fit together:\n\n{indent(as_lines(conflict.part))}\n"
   text += describe_reason(conflict.reason, conflict.part)
@@ -102,12 +141,12 @@ fn describe_reason(reason: Reason, part: Plan) -> Text {
 }
 
 // Writes the plan with every offset fixed, so that what's added to it later moves nothing.
-pub fn pinned_plan(table: Timetable) -> Text uses nothing {
+pub fn pinned_plan(table: Timetable, comment: Str = "") -> Text uses nothing {
   claim parse(result) returns pinned and pins(pinned, table)
 
   var fixed = table.plan
   for index, slot in table.slots { fixed.jobs[index].fixed = slot.offset }
-  text = as_lines(fixed, with_unused: true)
+  text = as_lines(fixed, with_unused: true) + comment.lines().map(line => "# {line}\n").join("")
 
   read_back = parse(text) catch _ { panic("the pinned plan can't be read") }
   if not pins(read_back, table) { panic("the pinned plan reads back as another one") }

@@ -1,8 +1,11 @@
 // Turns a plan into an answer.
 import ./budget { Budget }
+import ./changes { Changes }
 import ./conflict { Conflict }
 import ./crowding
 import ./inclusion { includes }
+import ./keep
+import ./moves
 import ./plan { Chain, Plan }
 import ./room
 import ./search
@@ -17,14 +20,16 @@ const suspects_shown = 10
 
 pub type Answer =
   | table(Timetable)
+  | changed(Timetable, Changes, is_fewest: Bool)  // A table that takes over from a running one.
   | conflict(Conflict)
   | undecided(hardest: Plan)
   | too_many_readings(chain: Text, readings: Int)
 
 // It may use no clock, random source or file, so the same plan always gives the same answer.
-pub fn solve(plan: Plan, effort: Effort) -> Answer uses nothing {
+// If there's a `running` plan, the table keeps as many of its offsets as it can.
+pub fn solve(plan: Plan, effort: Effort, running: Plan? = none) -> Answer uses nothing {
   // A table is for the plan that was asked for. Spare slots can only come after its jobs.
-  claim if result is :table(table) {
+  claim if result is :table(table) | :changed(table, _, _) {
     table.plan.resources == plan.resources
       and table.plan.chains == plan.chains
       and table.plan.jobs.size >= plan.jobs.size
@@ -48,16 +53,50 @@ pub fn solve(plan: Plan, effort: Effort) -> Answer uses nothing {
 
   // Once the answer is known, making it more useful gets a smaller budget of its own.
   var polish = Budget { left: effort * steps_per_effort / 4 }
-  match search.decide(plan, edit budget) {
-    :fits(offsets) => :table(with_room(plan, offsets, edit polish))
+  verdict = search.decide(plan, edit budget)
+  if running is some(old_plan) and verdict is not :impossible(_) {
+    known = if verdict is :fits(offsets) { offsets } else { none }
+    if change_over(old_plan, plan, known, effort, polish) is some(answer) { return answer }
+  }
+
+  match verdict {
+    :fits(offsets) => :table(with_room(plan, plan, offsets, polish))
     :impossible(part) => :conflict(conflict.explain(plan, part, edit polish))
     :unknown(hardest_first) =>
       :undecided(plan.only(hardest_first.first_items(suspects_shown).sorted()))
   }
 }
 
-fn with_room(plan: Plan, offsets: [Offset], edit budget: Budget) -> Timetable {
-  (spares, moved) = room.make(plan, offsets, edit budget)
+// Returns none if no table was `known`, and the old offsets don't lead to one either.
+fn change_over(
+  running: Plan,
+  plan: Plan,
+  known: List<Offset>?,
+  effort: Effort,
+  polish: Budget,
+) -> Answer? {
+  homes = changes.homes(plan, running)
+  var budget = Budget { left: effort * steps_per_effort }
+  best = try keep.best_table(plan, homes, known, edit budget)
+  held = moves.held_at_home(plan, homes, job => homes[job] == best.offsets[job])
+  var table = with_room(plan, held, best.offsets, polish)
+
+  // Making room may have cleared a moved job's home. It then goes back, and the rest stay put.
+  roomy = table.slots[..plan.jobs.size].map(slot => slot.offset)
+  settled = moves.put_back(plan, homes, roomy)
+  if settled != roomy {
+    all_held = moves.held_at_home(plan, settled.map(offset => some(offset)), _ => true)
+    table = with_room(plan, all_held, settled, polish)
+  }
+
+  found = Changes(running, plan, table)
+  :changed(table, found, is_fewest: found.moved_count() <= best.fewest)
+}
+
+// `held` is the plan with any further jobs fixed that mustn't move to make room.
+fn with_room(plan: Plan, held: Plan, offsets: [Offset], polish: Budget) -> Timetable {
+  var budget = copy polish
+  (spares, moved) = room.make(held, offsets, edit budget)
   roomy = Plan { ..plan, jobs: plan.jobs + spares }
   timetable.check(roomy, moved) catch flaw { panic("the search made a bad table: {flaw}") }
 }
