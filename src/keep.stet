@@ -1,8 +1,8 @@
 // Searches for the table that moves the fewest jobs from their homes.
 import ./budget { Budget }
+import ./clashes { Clashes }
 import ./moves
 import ./plan { Plan }
-import ./search
 import ./timing { Offset }
 
 pub data Best {
@@ -17,9 +17,14 @@ pub fn best_table(
   known: List<Offset>?,
   edit budget: Budget,
 ) -> Best? {
-  fewest = moves.forced(plan, homes).size
-  if search.decide(moves.held_at_home(plan, homes, _ => true), edit budget) is :fits(offsets) {
-    return Best { offsets, fewest }
+  forced = Set.of(moves.forced(plan, homes))
+  var clashes = Clashes(plan, homes), fewest = forced.size
+  while not budget.is_spent() and fewest <= plan.jobs.size {
+    match clashes.search(forced, fewest - forced.size, edit budget) {
+      :fits(offsets) => return Best { offsets, fewest }
+      :too_few => fewest += 1
+      :unknown => {}
+    }
   }
 
   Best { offsets: moves.put_back(plan, homes, try known), fewest }

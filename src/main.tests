@@ -577,3 +577,174 @@ test "what's pinned with --keep can be the next OLD" with scenarios {
     expect run_command("small.plan --keep - --pin", input: unchanged).stdout == unchanged
   })
 }
+
+test "a longer sensor task starts sooner, and the rest of its chain stays" with scenarios {
+  plan = """
+    controller infeed
+    controller sealer
+    task read_mark on infeed every 1ms takes 110us
+    task read_tension on infeed every 1ms takes 100us
+    message mark every 1ms takes 50us
+    task move_jaw on sealer every 1ms takes 300us
+    task log_jaw on sealer every 1ms takes 100us
+    chain cut within 460us: read_mark -> mark -> move_jaw
+
+    """
+  expect_change(running, plan, CommandResult {
+    stdout: """
+      The cycle is 1000 us long. All times are in microseconds.
+
+      Controller infeed, 21% busy
+        offset  duration  period  name
+           400       100    1000  read_tension
+           500       490    1000  (spare)
+           990       110    1000  read_mark
+
+      Controller sealer, 40% busy
+        offset  duration  period  name
+           150       300    1000  move_jaw
+           450       100    1000  log_jaw
+           550       600    1000  (spare)
+
+      Network, 5% busy
+        offset  duration  period  name
+           100        50    1000  mark
+           150       950    1000  (spare)
+
+      Chains
+        worst delay  deadline  margin  chain
+                460       460       0  cut
+
+      Changes: 1 moved, 0 added, 0 removed, 4 kept
+        moved read_mark on infeed from 0 to 990
+
+      """,
+  })
+}
+
+test "an at that differs from OLD is a move, and moves are listed in PLAN's order" with scenarios {
+  plan = """
+    controller infeed
+    controller sealer
+    task log_jaw on sealer every 1ms takes 100us
+    task read_mark on infeed every 1ms takes 110us at 0us
+    task read_tension on infeed every 1ms takes 100us at 700us
+    message mark every 1ms takes 50us
+    task move_jaw on sealer every 1ms takes 300us
+    chain cut within 460us: read_mark -> mark -> move_jaw
+    chain log within 400us: move_jaw -> log_jaw
+
+    """
+  expect_change(running, plan, CommandResult {
+    stdout: """
+      The cycle is 1000 us long. All times are in microseconds.
+
+      Controller infeed, 21% busy
+        offset  duration  period  name
+             0       110    1000  read_mark
+           110       590    1000  (spare)
+           700       100    1000  read_tension
+
+      Controller sealer, 40% busy
+        offset  duration  period  name
+           160       300    1000  move_jaw
+           460       100    1000  log_jaw
+           560       600    1000  (spare)
+
+      Network, 5% busy
+        offset  duration  period  name
+           110        50    1000  mark
+           160       950    1000  (spare)
+
+      Chains
+        worst delay  deadline  margin  chain
+                460       460       0  cut
+                400       400       0  log
+
+      Changes: 4 moved, 0 added, 0 removed, 1 kept
+        moved log_jaw on sealer from 450 to 460
+        moved read_tension on infeed from 400 to 700
+        moved mark on network from 100 to 110
+        moved move_jaw on sealer from 150 to 160
+
+      """,
+  })
+}
+
+test "one small task moves to make way for a new one" with scenarios {
+  old_plan = """
+    controller motion
+    task follow_cam on motion every 1000us takes 300us at 0us
+    task watch_door on motion every 1000us takes 100us at 400us
+    task hold_tension on motion every 1000us takes 200us at 700us
+
+    """
+  plan = """
+    controller motion
+    task follow_cam on motion every 1ms takes 300us
+    task watch_door on motion every 1ms takes 100us
+    task hold_tension on motion every 1ms takes 200us
+    task fold_flaps on motion every 1ms takes 400us
+
+    """
+  expect_change(old_plan, plan, CommandResult {
+    stdout: """
+      The cycle is 1000 us long. All times are in microseconds.
+
+      Controller motion, 100% busy
+        offset  duration  period  name
+             0       300    1000  follow_cam
+           300       400    1000  fold_flaps
+           700       200    1000  hold_tension
+           900       100    1000  watch_door
+
+      Network, unused
+
+      Changes: 1 moved, 1 added, 0 removed, 2 kept
+        moved watch_door on motion from 400 to 900
+        added fold_flaps on motion at 300
+
+      """,
+  })
+}
+
+test "with --pin, the changes follow the plan as comments" with scenarios {
+  plan = """
+    controller infeed
+    controller sealer
+    task read_mark on infeed every 1ms takes 110us
+    task read_tension on infeed every 1ms takes 100us
+    message mark every 1ms takes 50us
+    task move_jaw on sealer every 1ms takes 300us
+    task count_packs on sealer every 1ms takes 200us
+    chain cut within 460us: read_mark -> mark -> move_jaw
+    chain count within 500us: move_jaw -> count_packs
+
+    """
+  expect_change(
+    running,
+    plan,
+    CommandResult {
+      stdout: """
+        controller infeed
+        controller sealer
+        task read_mark on infeed every 1000us takes 110us at 990us
+        task read_tension on infeed every 1000us takes 100us at 400us
+        message mark every 1000us takes 50us at 100us
+        task move_jaw on sealer every 1000us takes 300us at 150us
+        task count_packs on sealer every 1000us takes 200us at 450us
+        # spare on network every 1000us takes 950us at 150us
+        # spare on infeed every 1000us takes 490us at 500us
+        # spare on sealer every 1000us takes 500us at 650us
+        chain cut within 460us: read_mark -> mark -> move_jaw
+        chain count within 500us: move_jaw -> count_packs
+        # Changes: 1 moved, 1 added, 1 removed, 3 kept
+        #   moved read_mark on infeed from 0 to 990
+        #   added count_packs on sealer at 450
+        #   removed log_jaw on sealer
+
+        """,
+    },
+    options: "--pin",
+  )
+}

@@ -1,6 +1,6 @@
 // The spec's rules, worked out a microsecond at a time. Nothing here calls the program's code.
 import ./plan { Chain, Plan }
-import ./timing { Slot }
+import ./timing { Offset, Slot }
 
 pub fn is_running(slot: Slot, time: Int) -> Bool {
   (time - slot.offset).floor_mod(slot.period) < slot.duration
@@ -109,4 +109,28 @@ pub fn axes_have_table(plan: Plan) -> Bool {
 // The duration of the axis's message if it has one, and otherwise of its task.
 pub fn time_waited_for(plan: Plan, chain: Chain) -> Int {
   plan.jobs[if chain.steps[1] == 0 { chain.steps[0] } else { chain.steps[1] }].duration
+}
+
+// The fewest jobs that any table moves from their homes, or none if there's no table.
+pub fn fewest_moves(plan: Plan, homes: [Offset?], slots: [Slot] = []) -> Int? {
+  job = plan.jobs.get(slots.size) else return 0
+  var counts = List<Int>()
+  for offset in 0..job.period {
+    longer = slots + [Slot { offset, period: job.period, duration: job.duration }]
+    if not last_slot_is_valid(plan, longer) { continue }
+
+    later = fewest_moves(plan, homes, longer) else continue
+    counts.push(later + if homes[slots.size] is some(home) and home != offset { 1 } else { 0 })
+  }
+
+  counts.min()
+}
+
+// Whether some job could go home while all of the others stay where they are.
+pub fn has_needless_move(plan: Plan, homes: [Offset?], slots: [Slot]) -> Bool {
+  any job, slot in slots {
+    homes[job] is some(home)
+      and home != slot.offset
+      and is_table(plan, slots[..job] + [Slot { ..slot, offset: home }] + slots[job + 1..])
+  }
 }

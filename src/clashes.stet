@@ -1,0 +1,152 @@
+// A clash is a set of jobs that can't all stay at their homes, so every table moves one of them.
+//
+// Clashes are found by trying to move only some jobs. Each try that fails gives a new one, which
+// rules out every other try that would leave all of its jobs at home.
+import ./budget { Budget }
+import ./exhaustive { Finding }
+import ./inclusion { includes }
+import ./moves
+import ./plan { Plan }
+import ./search
+import ./timing { Offset }
+
+// Setting a search up copies the plan a few times, which takes as long as this many comparisons.
+const steps_per_job = 200
+
+// With few jobs to place, the exhaustive search seldom needs more than this.
+const quick_steps = 300_000
+
+// Looking a job up in a set takes as long as this many comparisons.
+const steps_per_lookup = 4
+
+pub type Clashes {
+  pub readonly plan: Plan,
+  pub readonly homes: List<Offset?>,
+  pub readonly known: List<Set<Size>> = [],
+}
+
+pub fn Clashes.new(plan: Plan, homes: [Offset?]) -> Clashes { Clashes { plan, homes } }
+
+pub type Outcome = fits(List<Offset>) | too_few | unknown
+
+// Looks for a table that moves at most `more` jobs besides the `free` ones.
+pub fn Clashes.search(edit self, free: Set<Size>, more: Size, edit budget: Budget) -> Outcome {
+  budget.spend(steps_per_lookup * @known.size * (free.size + 1))
+  open = List
+    .filled_by(@known.size, clash => Size(clash))
+    .filter(clash => not @known[clash].has_any(free))
+  @branch(free, Set(), more, open, edit budget)
+}
+
+// The same, among the tables that leave the `staying` jobs at home. `unresolved` has the positions
+// of the clashes that have no free job.
+fn Clashes.branch(
+  edit self,
+  free: Set<Size>,
+  staying: Set<Size>,
+  more: Size,
+  take unresolved: List<Size>,
+  edit budget: Budget,
+) -> Outcome {
+  if budget.is_spent() { return :unknown }
+
+  var open = unresolved
+  if open.is_empty() {
+    // One hard try mustn't starve the rest.
+    outcome = budget.lend(budget.left / 2, (edit share) => @try_moving(free, edit share))
+    if outcome is not :too_few { return outcome }
+    open.push(@known.size - 1)
+  }
+
+  if @need_more_than(more, open, staying, edit budget) { return :too_few }
+
+  // One job of each clash has to move, so try each job of the smallest.
+  smallest = open.min_by(clash => @known[clash].size) else panic("a clash is open")
+  var tried = copy staying, outcome = Outcome.too_few
+  for job in @known[smallest].keys() {
+    if tried.has(job) { continue }
+
+    budget.spend(100 + steps_per_lookup * (open.size + free.size + tried.size))
+    seen = @known.size
+    rest = open.filter(clash => not @known[clash].has(job))
+    match @branch(Set.of([job]).union(free), tried, more - 1, rest, edit budget) {
+      :fits(offsets) => return :fits(offsets)
+      :too_few => {}
+      :unknown => outcome = :unknown
+    }
+
+    tried.add(job)
+    for clash in seen..@known.size { open.push(clash) }
+  }
+
+  outcome
+}
+
+// Clashes that have only staying jobs in common need a move each.
+fn Clashes.need_more_than(
+  self,
+  more: Size,
+  open: [Size],
+  staying: Set<Size>,
+  edit budget: Budget,
+) -> Bool {
+  var taken = Set<Size>(), needed = 0
+  for clash in open {
+    budget.spend(steps_per_lookup * @known[clash].size)
+    if @known[clash].has_any(taken) { continue }
+    if needed == more { return true }
+
+    taken.add_all(@known[clash].difference(staying))
+    needed += 1
+  }
+
+  false
+}
+
+// Looks for a table that moves only `free` jobs. If there's none, it adds a clash of others.
+fn Clashes.try_moving(edit self, free: Set<Size>, edit budget: Budget) -> Outcome {
+  budget.spend(steps_per_job * @plan.jobs.size)
+  held = moves.held_at_home(@plan, @homes, job => not free.has(job))
+  match decide(held, @homes, edit budget) {
+    :fits(offsets) => :fits(offsets)
+    :unknown => :unknown
+    :impossible(part) => {
+      @known.push(clash_in(part, @plan, @homes, free))
+      :too_few
+    }
+  }
+}
+
+// The jobs that were held at home in a part that has no table.
+fn clash_in(part: Plan, plan: Plan, homes: [Offset?], free: Set<Size>) -> Set<Size> {
+  names = Set.of(part.jobs.map(job => job.name))
+  clash = Set.of(
+    plan.all_jobs().filter(
+      job => names.has(plan.jobs[job].name)
+        and plan.jobs[job].fixed is none
+        and homes[job] is not none
+        and not free.has(job)
+    )
+  )
+  if not includes(moves.held_at_home(plan, homes, job => clash.has(job)), part) {
+    panic("a clash has a line that isn't the plan's")
+  }
+
+  clash
+}
+
+fn decide(held: Plan, homes: [Offset?], edit budget: Budget) -> Finding {
+  // The added jobs are the likeliest not to fit. Fast and long jobs are in their way most often, so
+  // blaming those first keeps a clash small.
+  order = held.all_jobs()
+    .sorted_by(job => (homes[job] is not none, held.jobs[job].period, -held.jobs[job].duration))
+  steps = quick_steps + held.jobs.size * held.jobs.size
+  finding = budget.lend(steps, (edit share) => exhaustive.search(held, order, edit share))
+  if finding is not :unknown { return finding }
+
+  match search.decide(held, edit budget) {
+    :fits(offsets) => :fits(offsets)
+    :impossible(part) => :impossible(part)
+    :unknown(_) => :unknown
+  }
+}

@@ -1,0 +1,40 @@
+import random
+import ./model
+import ./samples
+import ./search
+
+test "agrees with trying every table, or says that it isn't sure" {
+  var rng = random.new(each(80..86)), several = 0, unsure = 0
+  for _ in 0..150 {
+    plan = samples.tiny_plan(edit rng)
+    homes: List<Offset?> =
+      plan.jobs.map(job => if rng.below(6) == 0 { none } else { Offset(rng.below(job.period)) })
+    fewest = model.fewest_moves(plan, homes) else continue
+    var plenty = Budget { left: 10_000_000 }
+    :fits(known) = search.decide(plan, edit plenty) else panic("there's a table")
+
+    // The budget can run out at any point.
+    for steps in [0, 2000, 10_000, 10_000_000] {
+      var budget = Budget { left: steps }
+      best = best_table(plan, homes, known, edit budget) else panic("a table was known")
+      slots = plan.all_jobs().map(job => plan.jobs[job].slot(best.offsets[job]))
+      count = moves.moved(homes, best.offsets).size
+      expect model.is_table(plan, slots) and not model.has_needless_move(plan, homes, slots)
+      expect best.fewest <= fewest <= count
+      if count > best.fewest { unsure += 1 }
+      if steps == 10_000_000 { expect best.fewest == count }
+    }
+
+    if fewest > 1 { several += 1 }
+  }
+
+  expect several > 5 and unsure > 20
+}
+
+test "many separate clashes are settled without trying their combinations" {
+  plan = samples.messages(List.filled(60, (1000, 10)))
+  homes: List<Offset?> = List.filled_by(60, job => some(Offset(job / 2 * 30)))
+  var budget = Budget { left: 10_000_000 }
+  best = best_table(plan, homes, none, edit budget) else panic("there's a table")
+  expect best.fewest == 30 and moves.moved(homes, best.offsets).size == 30
+}
