@@ -3,6 +3,7 @@ import ./budget { Budget }
 import ./clashes { Clashes }
 import ./moves
 import ./plan { Plan }
+import ./repair { Repair }
 import ./timing { Offset }
 
 pub data Best {
@@ -11,6 +12,10 @@ pub data Best {
 }
 
 // `known` is any table for the plan, if one has been found. The result is then never none.
+//
+// Two searches take turns that grow longer. One rules out one number of moves after another, and
+// so ends with the fewest. The other improves on the best table so far, in case that takes too
+// long.
 pub fn best_table(
   plan: Plan,
   homes: [Offset?],
@@ -18,14 +23,21 @@ pub fn best_table(
   edit budget: Budget,
 ) -> Best? {
   forced = Set.of(moves.forced(plan, homes))
-  var clashes = Clashes(plan, homes), fewest = forced.size
-  while not budget.is_spent() and fewest <= plan.jobs.size {
-    match clashes.search(forced, fewest - forced.size, edit budget) {
-      :fits(offsets) => return Best { offsets, fewest }
+  var clashes = Clashes(plan, homes), fewest = forced.size, best = known
+  var turn = 1000 * plan.jobs.size, quick = Repair.with_homes(plan, homes)
+  while not budget.is_spent() and fewest < moves.count_or_worst(homes, best) {
+    match budget.lend(
+      2 * turn,
+      (edit part) => clashes.search(forced, fewest - forced.size, edit part),
+    ) {
+      :fits(offsets) => best = offsets
       :too_few => fewest += 1
-      :unknown => {}
+      :unknown => {
+        budget.lend(turn, (edit part) => quick.improve(edit best, edit part))
+        turn += turn / 2
+      }
     }
   }
 
-  Best { offsets: moves.put_back(plan, homes, try known), fewest }
+  Best { offsets: quick.put_back(try best, edit budget), fewest }
 }

@@ -3,8 +3,11 @@
 // It places one job at a time, at the first offset that breaks no rule. If there's no such offset,
 // it picks the cheapest, and sends the jobs in the way back to wait. Whatever has caused trouble
 // costs more to disturb the next time, so the hard parts of a plan end up being placed first.
+part homing
+
 import random
 import ./budget { Budget }
+import ./moves
 import ./plan { Job, Plan }
 import ./push { Route, to_clear }
 import ./timing { Length, Offset }
@@ -15,7 +18,8 @@ pub type Repair {
   chains_of: List<List<Size>>,
   jobs_on: List<List<Size>>,
   offsets: List<Offset?>,
-  waiting: List<Size>,  // The last one is placed next.
+  homes: List<Offset?>,  // Where each job would rather be, if anywhere.
+  waiting: List<Size>,   // The last one is placed next.
   job_trouble: List<Int>,
   chain_trouble: List<Int>,
   rng: random.Rng,
@@ -28,6 +32,7 @@ pub fn Repair.new(plan: Plan) -> Repair {
     chains_of: plan.chains_by_job(),
     jobs_on: List.filled_by(plan.resources.size, resource => plan.jobs_on(resource)),
     offsets: List.filled(plan.jobs.size, none),
+    homes: List.filled(plan.jobs.size, none),
     waiting: first_order(plan).reversed(),
     job_trouble: List.filled(plan.jobs.size, 1),
     chain_trouble: List.filled(plan.chains.size, 1),
@@ -72,6 +77,7 @@ pub fn Repair.add_unplaced(edit self, job: Job) -> Size {
   @chains_of.push([])
   @jobs_on[job.resource].push(index)
   @offsets.push(none)
+  @homes.push(none)
   @job_trouble.push(1)
   index
 }
@@ -110,7 +116,7 @@ fn Repair.neighbors_of(self, index: Size) -> List<Neighbor> {
     offset: try @offsets[other],
     duration: @plan.jobs[other].duration,
     beat: job.period.gcd(@plan.jobs[other].period),
-    cost: @job_trouble[other],
+    cost: @job_trouble[other] + @reluctance(other),
   })
 }
 
@@ -118,8 +124,9 @@ fn Repair.place(edit self, index: Size, edit budget: Budget) {
   job = @plan.jobs[index]
   neighbors = @neighbors_of(index)
   budget.spend(20 + 4 * neighbors.size)
-  offset =
-    job.fixed else @cheapest_offset(index, neighbors, @first_try(index, neighbors), edit budget)
+  offset = job.fixed
+    else @free_home(index, neighbors, edit budget)
+    else @cheapest_offset(index, neighbors, @first_try(index, neighbors), edit budget)
 
   // A look that was cut short may have missed a free offset, so it disturbs nothing.
   if budget.is_spent() {
@@ -127,6 +134,12 @@ fn Repair.place(edit self, index: Size, edit budget: Budget) {
     return
   }
 
+  @put(index, offset, neighbors, edit budget)
+}
+
+// Sends back whatever is in the way.
+fn Repair.put(edit self, index: Size, offset: Offset, neighbors: [Neighbor], edit budget: Budget) {
+  job = @plan.jobs[index]
   @offsets[index] = offset
   waiting_before = @waiting.size
   for other in neighbors {
@@ -213,7 +226,8 @@ fn Repair.cheapest_offset(
         each => if each == index { time } else { @offsets[each] },
         edit budget,
       )
-      if not pushes.is_empty() { cost += @chain_trouble[chain] }
+      if not pushes.is_empty() { cost += @chain_trouble[chain] + @chain_reluctance(chain) }
+
       for push in pushes {
         if push.job == index and push.past != index { step = min(step, push.by) }
       }
