@@ -56,5 +56,5 @@ None.
 - What's a mistake in any plan is one in OLD too, even in a chain, though its chains aren't used.
   That includes a message with two senders, and having no jobs. An error calls `-` standard input.
 - With `--keep`, the fewest moves come after deadlines and before room.
-- The search for fewer moves gets as much effort again as the search for a table. It also runs if
-  that search gave up, so `--keep` may find a table where there's exit code 3 without it.
+- The search for fewer moves gets half as much effort again as the search for a table. It also runs
+  if that search gave up, so `--keep` may find a table where there's exit code 3 without it.

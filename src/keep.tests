@@ -2,6 +2,7 @@ import random
 import ./model
 import ./samples
 import ./search
+import ./timetable
 
 test "agrees with trying every table, or says that it isn't sure" {
   var rng = random.new(each(80..86)), several = 0, unsure = 0
@@ -37,4 +38,33 @@ test "many separate clashes are settled without trying their combinations" {
   var budget = Budget { left: 10_000_000 }
   best = best_table(plan, homes, none, edit budget) else panic("there's a table")
   expect best.fewest == 30 and moves.moved(homes, best.offsets).size == 30
+}
+
+// Expects the fewest moves unless over three are needed, and returns how many are needed at least.
+fn expect_fewest(plan: Plan, running: [Offset]) -> Int {
+  homes = plan.all_jobs().map(job => running.get(job))
+  var budget = Budget { left: 50_000_000 }  // A twentieth of what the default effort gives.
+  best = best_table(plan, homes, none, edit budget) else panic("these changes have tables")
+  expect timetable.check(plan, best.offsets).plan == plan
+  expect best.fewest == moves.moved(homes, best.offsets).size or best.fewest > 3
+  best.fewest
+}
+
+test "a busy machine with a new chain or a longer task gets the fewest moves, if three are enough" {
+  set_time_limit(120s)
+  var counts = List<Int>()
+  for seed in 0..3 {
+    var rng = random.new(seed)
+    for _ in 0..8 {
+      whole = samples.busy_machine(edit rng)
+      var before = whole.only(whole.all_jobs()[..100]), plenty = Budget { left: 100_000_000 }
+      :fits(running) = search.decide(before, edit plenty) else panic("these machines have tables")
+      counts.push(expect_fewest(whole, running))
+
+      before.jobs[rng.below(100)].duration *= 2
+      counts.push(expect_fewest(before, running))
+    }
+  }
+
+  expect every count in 0..=3 { counts.has(count) }
 }

@@ -1,5 +1,5 @@
 // The spec's rules, worked out a microsecond at a time. Nothing here calls the program's code.
-import ./plan { Chain, Plan }
+import ./plan { Chain, Job, Plan }
 import ./timing { Offset, Slot }
 
 pub fn is_running(slot: Slot, time: Int) -> Bool {
@@ -133,4 +133,13 @@ pub fn has_needless_move(plan: Plan, homes: [Offset?], slots: [Slot]) -> Bool {
       and home != slot.offset
       and is_table(plan, slots[..job] + [Slot { ..slot, offset: home }] + slots[job + 1..])
   }
+}
+
+// For plans that list the same controllers, and spell each name in one way.
+pub fn is_carried_over(job: Job, earlier: Job) -> Bool {
+  job.name == earlier.name and job.resource == earlier.resource and job.period == earlier.period
+}
+
+pub fn homes(plan: Plan, running: Plan) -> List<Offset?> {
+  plan.jobs.map(job => running.jobs.first_where(earlier => is_carried_over(job, earlier))?.fixed)
 }

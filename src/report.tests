@@ -336,3 +336,72 @@ test "a plan that differs from its table in any way doesn't count as pinned" {
   )
   expect pins(parse(text), table) and not pins(parse(text.replace(from, to)), table)
 }
+
+// What has to follow a table with these rows.
+fn list_of_changes(running: Plan, plan: Plan, rows: [Row]) -> Text {
+  var moved = List<Text>(), added = List<Text>(), removed = List<Text>()
+  for job, home in model.homes(plan, running) {
+    (name, offset) =
+      ("{rows[job].name} on {plan.resources[rows[job].resource]}", rows[job].slot.offset)
+    if home is none { added.push("  added {name} at {offset}\n") }
+    if home is some(from) and from != offset {
+      moved.push("  moved {name} from {from} to {offset}\n")
+    }
+  }
+
+  for earlier in running.jobs {
+    if plan.jobs.any(job => model.is_carried_over(job, earlier)) { continue }
+    removed.push("  removed {earlier.name} on {running.resources[earlier.resource]}\n")
+  }
+
+  kept = running.jobs.size - moved.size - removed.size
+  "Changes: {moved.size} moved, {added.size} added, {removed.size} removed, {kept} kept\n"
+    + (moved + added + removed).join("")
+}
+
+test "a printed list of changes is true of the printed table, and no table moves fewer" {
+  var rng = random.new(each(100..105)), with_moves = 0
+  for _ in 0..100 {
+    plan = samples.tiny_machine(edit rng)
+    running = samples.running_before(edit rng, plan)
+    text = describe(solve.solve(plan, 1, running))
+    fewest = model.fewest_moves(plan, model.homes(plan, running)) else {
+      expect text == describe(solve.solve(plan, 1))
+      continue
+    }
+
+    (table, some(list)) = text.cut_text("\nChanges: ") else panic("expected a list of changes")
+    rows = read_table(table, plan)
+    with_spares = Plan { ..plan, jobs: plan.jobs + rows[plan.jobs.size..].map(row => as_job(row)) }
+    expect model.is_table(with_spares, rows.map(row => row.slot))
+    expect "Changes: {list}" == list_of_changes(running, plan, rows)
+    expect list.starts_with("{fewest} moved")
+    if fewest > 0 { with_moves += 1 }
+  }
+
+  expect with_moves > 10
+}
+
+test "says so if fewer moves may be enough, also with --pin" {
+  running = parse("message m every 10us takes 10us at 0us")
+  :changed(table, changes, _) = solve.solve(
+    parse("message m every 10us takes 10us at 1us"),
+    1,
+    running,
+  ) else panic("there's a table")
+  unsure = Answer.changed(table, changes, is_fewest: false)
+  expect describe(unsure).ends_with("""
+
+    Changes: 1 moved, 0 added, 0 removed, 0 kept
+      moved m on network from 0 to 1
+    Fewer moves may be enough. A higher --effort may find them.
+
+    """)
+  expect describe_pinned(unsure) == """
+    message m every 10us takes 10us at 1us
+    # Changes: 1 moved, 0 added, 0 removed, 0 kept
+    #   moved m on network from 0 to 1
+    # Fewer moves may be enough. A higher --effort may find them.
+
+    """
+}

@@ -2,8 +2,8 @@
 import random
 import ./delay
 import ./parse { parse }
-import ./plan { Chain, Job, Plan, network }
-import ./timing { Slot }
+import ./plan { Chain, Job, Kind, Plan, network }
+import ./timing { Offset, Slot }
 
 // Each pair is a period and a duration.
 pub fn messages(times: [(Int, Int)]) -> Plan {
@@ -186,4 +186,52 @@ pub fn with_easy_work(edit rng: random.Rng, axes: Plan) -> Plan {
   plan.chains.push(Chain { name: "prompt", deadline, steps })
   plan.chains.push(Chain { name: "slow", deadline: 5 * period, steps: [0, first + 3, first + 4] })
   plan
+}
+
+// 100 jobs, of which 60 are in five-step chains. Each resource is about 55% busy. Then comes one
+// more chain of the same kind.
+pub fn busy_machine(edit rng: random.Rng) -> Plan {
+  var plan = Plan { resources: ["network", "a", "b", "c", "d"] }
+  while plan.jobs.size < 105 {
+    (first, period) = (plan.jobs.size, [1000, 2000, 4000, 8000][rng.below(4)])
+    is_chain = first >= 40
+    for position in 0..if is_chain { 5 } else { 1 } {
+      resource = if position % 2 == 1 { network } else { rng.between(1, 4) }
+      kind: Kind = if resource == network { :message } else { :task }
+      plan.jobs.push(Job {
+        name: "job{plan.jobs.size}",
+        kind,
+        resource,
+        period,
+        duration: rng.between(100, 300),
+      })
+    }
+
+    steps = plan.all_jobs()[first..]
+    if is_chain {
+      plan.chains.push(Chain { name: "chain{first}", deadline: 1, steps })
+    }
+  }
+
+  busy = List.filled_by(plan.resources.size, resource => plan.busy_time(resource, 8000))
+  for edit job in plan.jobs { job.duration = job.duration * 4400 / busy[job.resource] }
+  for edit chain in plan.chains {
+    chain.deadline = chain.steps.sum(step => plan.jobs[step].duration) * 3 / 2
+  }
+
+  plan
+}
+
+// What ran before the plan: most of its jobs at any offsets, some with another period, and maybe
+// one job more.
+pub fn running_before(edit rng: random.Rng, plan: Plan) -> Plan {
+  var jobs = plan.jobs.filter(_ => rng.below(6) != 0)
+  if rng.below(3) == 0 { jobs.push(Job { ..plan.jobs[0], name: "gone" }) }
+  for edit job in jobs {
+    if rng.below(10) == 0 { job.period *= 2 }
+    job.fixed = Offset(rng.below(job.period))
+  }
+
+  rng.shuffle(edit jobs)
+  Plan { resources: plan.resources, jobs }
 }

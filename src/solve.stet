@@ -57,7 +57,8 @@ pub fn solve(plan: Plan, effort: Effort, running: Plan? = none) -> Answer uses n
   verdict = search.decide(plan, edit budget)
   if running is some(old_plan) and verdict is not :impossible(_) {
     known = if verdict is :fits(offsets) { offsets } else { none }
-    if change_over(old_plan, plan, known, effort, polish) is some(answer) { return answer }
+    budget.left = effort * steps_per_effort / 2
+    if change_over(old_plan, plan, known, edit budget, polish) is some(answer) { return answer }
   }
 
   match verdict {
@@ -73,11 +74,10 @@ fn change_over(
   running: Plan,
   plan: Plan,
   known: List<Offset>?,
-  effort: Effort,
+  edit budget: Budget,
   polish: Budget,
 ) -> Answer? {
   homes = changes.homes(plan, running)
-  var budget = Budget { left: effort * steps_per_effort }
   best = try keep.best_table(plan, homes, known, edit budget)
   held = moves.held_at_home(plan, homes, job => homes[job] == best.offsets[job])
   var table = with_room(plan, held, best.offsets, polish)

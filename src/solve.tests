@@ -195,3 +195,49 @@ test "32 axes get their table, though often just one order fits" {
     expect has_checked_table(plan) and has_checked_table(samples.with_easy_work(edit rng, plan))
   }
 }
+
+test "with no effort to spare, nothing is moved that could go back, even after making room" {
+  var rng = random.new(each(90..95)), unsure = 0
+  for _ in 0..200 {
+    plan = samples.tiny_plan(edit rng)
+    running = samples.running_before(edit rng, plan)
+    var budget = Budget { left: 10_000_000 }
+    :fits(known) = search.decide(plan, edit budget) else continue
+
+    budget.left = 0
+    some(:changed(table, found, is_fewest)) = change_over(
+      running,
+      plan,
+      known,
+      edit budget,
+      Budget { left: 1_000_000 },
+    ) else panic("a table was known")
+    homes = model.homes(plan, running)
+    expect not model.has_needless_move(plan, homes, table.slots[..plan.jobs.size])
+    if is_fewest {
+      expect model.fewest_moves(plan, homes) == found.moved_count()
+    } else {
+      unsure += 1
+    }
+  }
+
+  expect unsure > 10
+}
+
+test "the old offsets give a table for a plan that the search gives up on" {
+  // Each gap between the fast message's runs is filled exactly by three others.
+  var rng = random.new(1), text = "message fast every 1000us takes 10us at 0us\n"
+  for gap in 0..20 {
+    (first, second) = (rng.between(250, 370), rng.between(250, 370))
+    var offset = 1000 * gap + 10
+    for duration in [first, second, 990 - first - second] {
+      text += "message m{offset} every 20ms takes {duration}us at {offset}us\n"
+      offset += duration
+    }
+  }
+
+  running = parse(text)
+  plan = Plan { ..running, jobs: running.jobs.map(job => Job { ..job, fixed: none }) }
+  expect solve(plan, 1) is :undecided(_)
+  expect solve(plan, 1, running) is :changed(_, found, true) and found.moved_count() == 0
+}

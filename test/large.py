@@ -4,10 +4,12 @@ import os
 import random
 import re
 import subprocess
+import tempfile
 
 CYCLE = 100_000
 PERIODS = [1000, 2000, 5000, 10_000, 20_000, 50_000, 100_000]
 CONTROLLERS = [f"plc{n}" for n in range(20)]
+UNSURE = "Fewer moves may be enough. A higher --effort may find them.\n"
 
 
 def make_machine():
@@ -109,6 +111,27 @@ def jobs_for_spares(pinned):
             for n, (resource, period, duration) in enumerate(spares)}
 
 
+def run_change(plan, running):
+    with tempfile.NamedTemporaryFile("w", dir=".") as file:
+        file.write(running)
+        file.flush()
+        return run(plan, "--keep", file.name)
+
+
+def check_change(output, jobs, chains, before):
+    """Nothing is removed. Returns the number of moves, and whether that's said to be the fewest."""
+    table, changes = output.rsplit("\n\n", 1)
+    offsets = check_table(table, jobs, chains)
+    places = {name: f"{name} on {job[0].replace('Network', 'network')}" for name, job in jobs.items()}
+    moved = [f"  moved {places[name]} from {before[name]} to {offsets[name]}"
+             for name in jobs if name in before and before[name] != offsets[name]]
+    added = [f"  added {places[name]} at {offsets[name]}" for name in jobs if name not in before]
+    counts = f"{len(moved)} moved, {len(added)} added, 0 removed, {len(before) - len(moved)} kept"
+    listed = "\n".join([f"Changes: {counts}", *moved, *added, ""])
+    assert changes in (listed, listed + UNSURE), changes
+    return len(moved), changes == listed
+
+
 def make_axes(short_by):
     """32 drives whose messages just fit in the order of their numbers, unless they're short."""
     rng = random.Random(2)
@@ -136,6 +159,21 @@ assert len(added) == output.count("(spare)")
 fuller = pinned + "\n".join(job_line(name, *job) for name, job in added.items())
 later = check_table(run(fuller), jobs | added, chains)
 assert all(later[name] == offsets[name] for name in jobs), "filling the spare slots moved a job"
+
+assert check_change(run_change(plan, pinned), jobs, chains, offsets) == (0, True)
+
+
+def with_offsets(pinned, changed):
+    return re.sub(r"^((?:task|message) (\S+) .* at )\d+", lambda line: f"{line[1]}{changed[line[2]]}",
+                  pinned, flags=re.MULTILINE)
+
+
+# Putting the disturbed jobs back is one way to a table, so no more moves than that are needed.
+for count in [3, 200]:
+    disturbed = offsets | {name: 0 for name in random.Random(3).sample(list(jobs), count)}
+    output = run_change(plan, with_offsets(pinned, disturbed))
+    moves, is_fewest = check_change(output, jobs, chains, disturbed)
+    assert moves <= count and (is_fewest or count > 3), (count, moves)
 
 axes, follows = make_axes(short_by=0)
 check_table(run(plan_of(jobs | axes, chains | follows)), jobs | axes, chains | follows)

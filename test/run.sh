@@ -40,6 +40,10 @@ expect_text out 'chain cut within 519us'
 expect_exit 3 "$PROGRAM" hard.plan --effort 1
 expect_text out 'No table was found, but one may exist'
 expect_text out 'every 2000us takes'
+mv out first
+sed 's/$/ at 0us/' hard.plan > running.plan
+expect_exit 3 "$PROGRAM" hard.plan --effort 1 --keep running.plan
+diff first out
 
 expect_exit 2 "$PROGRAM" missing
 expect_text err 'no such file or folder'
