@@ -2,7 +2,7 @@
 import ./parse { as_seen }
 import ./plan { Job, Plan }
 import ./timetable { Timetable }
-import ./timing { Length, Offset }
+import ./timing { Length, Offset, Slot }
 
 // A job is carried over if all of this stays the same.
 data Identity { name: Text, place: Text, period: Length }
@@ -15,8 +15,34 @@ fn identities(plan: Plan) -> List<Identity> {
   })
 }
 
+// The same rule for the claims, about these positions in the two plans.
+pub spec fn is_carried_over(plan: Plan, job: Int, running: Plan, earlier: Int) -> Bool {
+  opaque
+  now = plan.jobs.get(job) else return false
+  before = running.jobs.get(earlier) else return false
+  place = plan.resources.get(now.resource) else return false
+  old_place = running.resources.get(before.resource) else return false
+  as_seen(now.name) == as_seen(before.name)
+    and as_seen(place) == as_seen(old_place)
+    and now.period == before.period
+}
+
+// The job is carried over from one that runs at `home`, or if that's none, it isn't carried over.
+pub spec fn is_home(home: Offset?, plan: Plan, job: Int, running: Plan) -> Bool {
+  if home is none {
+    every earlier in 0..running.jobs.size { not is_carried_over(plan, job, running, earlier) }
+  } else {
+    any earlier in 0..running.jobs.size {
+      is_carried_over(plan, job, running, earlier) and running.jobs[earlier].fixed == home
+    }
+  }
+}
+
 // Each job's home is the offset that it runs at now. A job that's added has none.
 pub fn homes(plan: Plan, running: Plan) -> List<Offset?> {
+  claim result.size == plan.jobs.size
+  claim every job, home in result { is_home(home, plan, job, running) }
+
   known = identities(running)
   identities(plan).map(identity => {
     job = running.jobs[try known.find(identity)]
@@ -32,8 +58,28 @@ pub type Changes {
   pub readonly removed: List<Size>,  // Positions in `running`.
 }
 
+// Every job is listed as what it is, so one that's kept runs exactly where it did.
+pub spec fn Changes.are_true_of(self, plan: Plan, slots: [Slot]) -> Bool {
+  @fates.size == plan.jobs.size
+    and plan.jobs.size <= slots.size
+    and (every job, fate in @fates {
+      match fate {
+        :kept => is_home(slots[job].offset, plan, job, @running)
+        :moved(from) => is_home(from, plan, job, @running) and from != slots[job].offset
+        :added => is_home(none, plan, job, @running)
+      }
+    })
+    and every earlier in 0..@running.jobs.size {
+      @removed.has(earlier)
+        == every job in 0..plan.jobs.size { not is_carried_over(plan, job, @running, earlier) }
+    }
+}
+
 // `table` is a table for `plan`.
 pub fn Changes.new(running: Plan, plan: Plan, table: Timetable) -> Changes {
+  require plan.jobs.size <= table.slots.size
+  claim result.running == running and result.are_true_of(plan, table.slots)
+
   var fates = List<Fate>()
   for job, home in homes(plan, running) {
     fates.push(match home {

@@ -37,6 +37,11 @@ pub fn solve(plan: Plan, effort: Effort, running: Plan? = none) -> Answer uses n
       and table.plan.jobs[..plan.jobs.size] == plan.jobs
   }
 
+  // The list of changes is true and complete.
+  claim if result is :changed(table, found, _) {
+    running == found.running and found.are_true_of(plan, table.slots)
+  }
+
   // A conflict is made of the plan's own lines, and so the plan has no table either.
   claim if result is :conflict(found) { includes(plan, found.part) and has_no_table(plan) }
 
