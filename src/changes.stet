@@ -1,7 +1,8 @@
 // How a new table differs from the one that's running on the machine.
+import ./moves { moves_besides }
 import ./parse { as_seen }
 import ./plan { Job, Plan }
-import ./timetable { Timetable }
+import ./timetable { Timetable, is_table }
 import ./timing { Length, Offset, Slot }
 
 // A job is carried over if all of this stays the same.
@@ -48,6 +49,39 @@ pub fn homes(plan: Plan, running: Plan) -> List<Offset?> {
     job = running.jobs[try known.find(identity)]
     job.fixed else panic("the parser has checked that every running job has an offset")
   })
+}
+
+// The number of jobs, of the first `count`, that these slots move from where they're running.
+pub spec fn moves_from(running: Plan, plan: Plan, slots: [Slot], count: Int) -> Int {
+  slot = slots.get(count - 1) else return 0
+  is_move = any earlier, before in running.jobs {
+    is_carried_over(plan, count - 1, running, earlier) and before.fixed != slot.offset
+  }
+
+  moves_from(running, plan, slots, count - 1) + if is_move { 1 } else { 0 }
+}
+
+// No table for the plan moves fewer than this many jobs.
+pub spec fn none_moves_fewer(count: Int, running: Plan, plan: Plan) -> Bool {
+  every slots: List<Slot> {
+    if is_table(plan, slots) { moves_from(running, plan, slots, slots.size) >= count }
+  }
+}
+
+pub proof fn leaving_home_is_a_move(
+  running: Plan,
+  plan: Plan,
+  homes: [Offset?],
+  slots: [Slot],
+  count: Int,
+) {
+  require 0 <= count <= slots.size, homes.size == slots.size
+  require every job, home in homes { is_home(home, plan, job, running) }
+  claim moves_from(running, plan, slots, count) >= moves_besides(Set(), homes, slots, count)
+
+  if count > 0 {
+    leaving_home_is_a_move(running, plan, homes, slots, count - 1)
+  }
 }
 
 pub type Fate = kept | moved(from: Offset) | added

@@ -17,6 +17,8 @@ pub fn Repair.with_homes(plan: Plan, homes: [Offset?]) -> Repair {
 
 // Replaces `best` with any table that it finds which moves no more jobs.
 pub fn Repair.improve(edit self, edit best: List<Offset>?, edit budget: Budget) {
+  claim if old best is not none { best is not none }
+
   while not budget.is_spent() {
     @start_at_home(edit budget)
     steps = steps_per_job * @homes.size * (1 << @rng.below(4))

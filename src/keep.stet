@@ -22,10 +22,17 @@ pub fn best_table(
   known: List<Offset>?,
   edit budget: Budget,
 ) -> Best? {
-  forced = Set.of(moves.forced(plan, homes))
+  claim if result is some(best) { moves.needs_moves(plan, homes, best.fewest) }
+  claim if known is not none { result is not none }
+
+  forced = moves.forced(plan, homes)
   var clashes = Clashes(plan, homes), fewest = forced.size, best = known
   var turn = 1000 * plan.jobs.size, quick = Repair.with_homes(plan, homes)
   while not budget.is_spent() and fewest < moves.count_or_worst(homes, best) {
+    invariant clashes.plan == plan and clashes.homes == homes
+    invariant fewest >= forced.size and moves.needs_moves(plan, homes, fewest)
+    invariant if known is not none { best is not none }
+
     match budget.lend(
       2 * turn,
       (edit part) => clashes.search(forced, fewest - forced.size, edit part),

@@ -1,6 +1,6 @@
 // Turns a plan into an answer.
 import ./budget { Budget }
-import ./changes { Changes }
+import ./changes { Changes, none_moves_fewer }
 import ./conflict { Conflict }
 import ./crowding
 import ./inclusion { includes }
@@ -10,8 +10,8 @@ import ./plan { Chain, Plan }
 import ./repair { Repair }
 import ./room
 import ./search
-import ./timetable { Timetable, has_no_table }
-import ./timing { Offset }
+import ./timetable { Timetable, has_no_table, is_table }
+import ./timing { Offset, Slot }
 
 // Each unit is roughly a second's work.
 pub type Effort = Int where 1 <= it <= 1_000_000
@@ -40,6 +40,11 @@ pub fn solve(plan: Plan, effort: Effort, running: Plan? = none) -> Answer uses n
   // The list of changes is true and complete.
   claim if result is :changed(table, found, _) {
     running == found.running and found.are_true_of(plan, table.slots)
+  }
+
+  // Unless it says that fewer moves may be enough, they aren't.
+  claim if result is :changed(_, found, true) {
+    none_moves_fewer(found.moved_count(), found.running, plan)
   }
 
   // A conflict is made of the plan's own lines, and so the plan has no table either.
@@ -82,6 +87,8 @@ fn change_over(
   edit budget: Budget,
   polish: Budget,
 ) -> Answer? {
+  claim if known is not none { result is some(:changed(_, _, _)) }
+
   homes = changes.homes(plan, running)
   best = try keep.best_table(plan, homes, known, edit budget)
   held = moves.held_at_home(plan, homes, job => homes[job] == best.offsets[job])
@@ -94,6 +101,14 @@ fn change_over(
   if settled != roomy {
     all_held = moves.held_at_home(plan, settled.map(offset => some(offset)), _ => true)
     table = with_room(plan, all_held, settled, polish)
+  }
+
+  prove every slots: List<Slot> {
+    if is_table(plan, slots) {
+      changes.moves_from(running, plan, slots, slots.size) >= best.fewest
+    }
+  } by {
+    changes.leaving_home_is_a_move(running, plan, homes, slots, slots.size)
   }
 
   found = Changes(running, plan, table)
