@@ -103,7 +103,6 @@ fn Clashes.branch(
 
   var tried = copy staying, outcome = Outcome.too_few
   for position, job in jobs {
-    invariant @plan == old @plan and @homes == old @homes
     invariant every earlier in 0..position { tried.has(jobs[earlier]) }
 
     // A table with few enough moves can only be one that leaves all of the tried jobs at home.

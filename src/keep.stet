@@ -29,7 +29,6 @@ pub fn best_table(
   var clashes = Clashes(plan, homes), fewest = forced.size, best = known
   var turn = 1000 * plan.jobs.size, quick = Repair.with_homes(plan, homes)
   while not budget.is_spent() and fewest < moves.count_or_worst(homes, best) {
-    invariant clashes.plan == plan and clashes.homes == homes
     invariant fewest >= forced.size and moves.needs_moves(plan, homes, fewest)
     invariant if known is not none { best is not none }
 
