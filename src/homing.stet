@@ -104,6 +104,8 @@ fn Repair.go_home(edit self, job: Size, edit budget: Budget) -> Bool {
 
 // Returns the job's home, unless it would break a rule there.
 fn Repair.free_home(self, job: Size, neighbors: [Neighbor], edit budget: Budget) -> Offset? {
+  if @homes.is_empty() { return none }
+
   home = try @homes[job]
   duration = @plan.jobs[job].duration
   for other in neighbors {
@@ -121,10 +123,12 @@ fn Repair.free_home(self, job: Size, neighbors: [Neighbor], edit budget: Budget)
 
 // What it costs to disturb the job, besides the trouble that it has caused.
 fn Repair.reluctance(self, job: Size) -> Int {
+  if @homes.is_empty() { return 0 }
   if @homes[job] is some(home) and @offsets[job] == home { home_cost } else { 0 }
 }
 
 // A late chain's steps are all placed again, but some of them will get their homes back.
 fn Repair.chain_reluctance(self, chain: Size) -> Int {
+  if @homes.is_empty() { return 0 }
   @plan.chains[chain].steps.sum(step => @reluctance(step)) / 2
 }

@@ -18,11 +18,11 @@ pub type Repair {
   chains_of: List<List<Size>>,
   jobs_on: List<List<Size>>,
   offsets: List<Offset?>,
-  homes: List<Offset?>,  // Where each job would rather be, if anywhere.
-  waiting: List<Size>,   // The last one is placed next.
+  waiting: List<Size>,  // The last one is placed next.
   job_trouble: List<Int>,
   chain_trouble: List<Int>,
   rng: random.Rng,
+  homes: List<Offset?> = [],  // Where each job would rather be. It's empty if nothing is running.
 }
 
 pub fn Repair.new(plan: Plan) -> Repair {
@@ -32,7 +32,6 @@ pub fn Repair.new(plan: Plan) -> Repair {
     chains_of: plan.chains_by_job(),
     jobs_on: List.filled_by(plan.resources.size, resource => plan.jobs_on(resource)),
     offsets: List.filled(plan.jobs.size, none),
-    homes: List.filled(plan.jobs.size, none),
     waiting: first_order(plan).reversed(),
     job_trouble: List.filled(plan.jobs.size, 1),
     chain_trouble: List.filled(plan.chains.size, 1),
@@ -77,7 +76,6 @@ pub fn Repair.add_unplaced(edit self, job: Job) -> Size {
   @chains_of.push([])
   @jobs_on[job.resource].push(index)
   @offsets.push(none)
-  @homes.push(none)
   @job_trouble.push(1)
   index
 }
