@@ -82,12 +82,31 @@ fn Repair.finish(edit self, steps: Int, edit budget: Budget) -> List<Offset>? {
 // It carries on if the budget runs out.
 pub fn Repair.put_back(edit self, table: [Offset], edit budget: Budget) -> List<Offset> {
   @start_from(table)
-  var away = moves.moved(@homes, table)
-  loop {
-    before = away.size
-    away.retain(job => not @go_home(job, edit budget))
-    if away.size == before { return @placed().1 }
+  var untried = moves.moved(@homes, table).reversed(), stuck = List<Size>()
+  while untried.pop() is some(job) {
+    if not @go_home(job, edit budget) {
+      stuck.push(job)
+      continue
+    }
+
+    budget.spend(4 * stuck.size)
+    stuck.retain(other => {
+      is_freed = @may_have_blocked(job, table[job], other)
+      if is_freed { untried.push(other) }
+      not is_freed
+    })
   }
+
+  @placed().1
+}
+
+// Whether `job` may have kept `other` from its home, while it was at `offset`.
+fn Repair.may_have_blocked(self, job: Size, offset: Offset, other: Size) -> Bool {
+  if @chains_of[job].any(chain => @chains_of[other].has(chain)) { return true }
+
+  home = @homes[other] else panic("it moved")
+  @plan.jobs[job].resource == @plan.jobs[other].resource
+    and not timing.are_apart(@plan.jobs[job].slot(offset), @plan.jobs[other].slot(home))
 }
 
 // Moves the job to its home, unless it's fixed or that would break a rule.

@@ -62,3 +62,23 @@ test "a large machine whose tasks were disturbed is mended with about as many mo
   expect best is some(offsets) and timetable.check(plan, offsets).plan == plan
   expect moves.count_or_worst(homes, best) <= 25
 }
+
+test "a long row of jobs goes back without each being tried after every return" {
+  homes: List<Offset?> = List.filled_by(500, job => some(Offset(4 * job + 2)))
+  var repair = Repair.with_homes(samples.messages(List.filled(500, (4000, 4))), homes)
+  var budget = Budget { left: 5_000_000 }
+  table = repair.put_back(List.filled_by(500, job => Offset(4 * job)), edit budget)
+  expect moves.moved(homes, table).is_empty() and not budget.is_spent()
+}
+
+test "a job goes back once a later step of its chain has" {
+  plan = parse("""
+    controller a
+    controller b
+    task sense on a every 100us takes 10us
+    message value every 100us takes 10us
+    task drive on b every 100us takes 10us
+    chain c within 60us: sense -> value -> drive
+    """)
+  expect put_back(plan, [10, 30, 50], [0, 10, 20]) == [10, 30, 50]
+}
