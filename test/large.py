@@ -122,7 +122,8 @@ def check_change(output, jobs, chains, before):
     """Nothing is removed. Returns the number of moves, and whether that's said to be the fewest."""
     table, changes = output.rsplit("\n\n", 1)
     offsets = check_table(table, jobs, chains)
-    places = {name: f"{name} on {job[0].replace('Network', 'network')}" for name, job in jobs.items()}
+    places = {name: f"{name} on {job[0].replace('Network', 'network')}"
+              for name, job in jobs.items()}
     moved = [f"  moved {places[name]} from {before[name]} to {offsets[name]}"
              for name in jobs if name in before and before[name] != offsets[name]]
     added = [f"  added {places[name]} at {offsets[name]}" for name in jobs if name not in before]
@@ -164,8 +165,8 @@ assert check_change(run_change(plan, pinned), jobs, chains, offsets) == (0, True
 
 
 def with_offsets(pinned, changed):
-    return re.sub(r"^((?:task|message) (\S+) .* at )\d+", lambda line: f"{line[1]}{changed[line[2]]}",
-                  pinned, flags=re.MULTILINE)
+    return re.sub(r"^((?:task|message) (\S+) .* at )\d+",
+                  lambda line: f"{line[1]}{changed[line[2]]}", pinned, flags=re.MULTILINE)
 
 
 # Putting the disturbed jobs back is one way to a table, so no more moves than that are needed.
