@@ -1,7 +1,9 @@
 # Notes
 
 ## Open questions
-None.
+- Can the controllers load a run that crosses the end of the cycle? `--runs` lists it as one row,
+  whose start and duration add up to more than the cycle. The time that it takes from the next cycle
+  comes before the place's first run, but isn't shown as `(spare)`, since that would break rule 5.
 
 ## Rules that must always hold
 1. Nothing overlaps on a controller or on the network, not even across the end of the cycle.
@@ -14,6 +16,8 @@ None.
 7. No table that I'm given has two controllers sending one message.
 8. The list of changes is true and complete: whatever it doesn't name runs exactly where it did.
 9. Unless I'm told that fewer moves may be enough, no table for my plan moves fewer.
+10. The list of runs is of the very table that I get without `--runs`: every run is there, at its
+    own start.
 
 ## Other rules
 - A chain's delay runs from the start of the sensor's task to the end of the motor's task. An event
@@ -58,3 +62,9 @@ None.
 - With `--keep`, the fewest moves come after deadlines and before room.
 - The search for fewer moves gets half as much effort again as the search for a table. It also runs
   if that search gave up, so `--keep` may find a table where there's exit code 3 without it.
+- With `--runs`, a place whose last run crosses the end of the cycle has no row at 0. Its rows begin
+  where that run ends.
+- With `--keep` and `--runs`, the changes aren't listed. If fewer moves may be enough, that's said
+  on standard error, and the exit code is still 0.
+- The limit of 1,000,000 runs is for all places together, and `(spare)` rows don't count. It only
+  applies once there's a table. `--runs` with `--pin` is refused before the plan is read.
