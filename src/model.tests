@@ -143,3 +143,20 @@ pub fn is_carried_over(job: Job, earlier: Job) -> Bool {
 pub fn homes(plan: Plan, running: Plan) -> List<Offset?> {
   plan.jobs.map(job => running.jobs.first_where(earlier => is_carried_over(job, earlier))?.fixed)
 }
+
+// The start, duration and name of each row that `--runs` lists for a place with these jobs.
+pub fn rows_of_runs(jobs: [(Text, Slot)], cycle: Int) -> List<(Int, Int, Text)> {
+  var rows = List<(Int, Int, Text)>(), was_idle = false
+  for time in 0..cycle {
+    for (name, slot) in jobs {
+      if starts_at(slot, time) { rows.push((time, slot.duration, name)) }
+    }
+
+    is_idle = not jobs.any(job => is_running(job.1, time))
+    if is_idle and not was_idle { rows.push((time, 0, "(spare)")) }
+    if is_idle { rows[rows.size - 1].1 += 1 }
+    was_idle = is_idle
+  }
+
+  rows
+}
