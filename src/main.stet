@@ -1,10 +1,11 @@
-// cycletable PLAN [--keep OLD] [--pin] [--effort N]
+// cycletable PLAN [--keep OLD] [--pin | --runs] [--effort N]
 import cli
 import io
 import system
 import ./parse
 import ./plan { Plan }
 import ./report
+import ./runs { max_runs }
 import ./solve { Answer, Effort }
 
 // Gives each task and message in PLAN a fixed offset in a repeating cycle, so that every chain
@@ -20,6 +21,7 @@ data Options {
   plan: cli.FileOrDash,
   keep: cli.FileOrDash?,  // move as little as possible from OLD, which --pin printed
   pin: Bool,              // print the table as a plan with every offset fixed, to add to later
+  runs: Bool,             // print every run of one cycle in place of the table, with tabs
   effort: Effort = 10,    // how long to search, in units of roughly a second
 }
 
@@ -60,6 +62,7 @@ fn read_plan(file: cli.FileOrDash, is_running: Bool) -> Plan {
 
 fn main() -> u8 {
   options = cli.read<Options>("cycletable") catch e { return cli.report(e) }
+  if options.runs and options.pin { return report_error("--runs can't be used with --pin") }
   if options.keep is some(file) and file.file() is none and options.plan.file() is none {
     return report_error("PLAN and OLD can't both be standard input")
   }
@@ -70,7 +73,16 @@ fn main() -> u8 {
   }
 
   answer = solve.solve(plan, options.effort, running)
-  output = if options.pin { report.describe_pinned(answer) } else { report.describe(answer) }
+  output = if options.runs {
+    report.describe_runs(answer) catch report.TooManyRuns(_) {
+      return report_error("too many runs: the cycle has over {max_runs} of them")
+    }
+  } else if options.pin {
+    report.describe_pinned(answer)
+  } else {
+    report.describe(answer)
+  }
+
   io.write_stdout(output) catch e { return report_error("the output is incomplete: {e}") }
 
   exit_code(answer)

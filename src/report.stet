@@ -3,9 +3,13 @@ import unicode
 import ./changes { Changes }
 import ./conflict { Conflict, Reason }
 import ./parse { parse }
-import ./plan { Chain, Job, Plan, network }
+import ./plan { Chain, Job, Plan, network, spare_name }
+import ./runs
 import ./solve { Answer }
 import ./timetable { Timetable }
+import ./timing { Length }
+
+pub const fewer_moves_warning = "Fewer moves may be enough. A higher --effort may find them."
 
 pub fn describe(answer: Answer) -> Text uses nothing {
   match answer {
@@ -30,6 +34,33 @@ pub fn describe_pinned(answer: Answer) -> Text uses nothing {
     :changed(table, changes, is_fewest) =>
       pinned_plan(table, comment: describe_changes(table, changes, is_fewest))
     :conflict(_) | :undecided(_) | :too_many_readings(_, _) => describe(answer)
+  }
+}
+
+pub type TooManyRuns {}
+
+// What `--runs` prints. Without a table, that's the usual text.
+pub fn describe_runs(answer: Answer) -> Text uses nothing {
+  match answer {
+    :table(table) | :changed(table, _, _) => list_of_runs(table)
+    :conflict(_) | :undecided(_) | :too_many_readings(_, _) => describe(answer)
+  }
+}
+
+fn list_of_runs(table: Timetable) -> Text {
+  if runs.are_too_many(table) { fail TooManyRuns {} }
+
+  cycle = table.plan.cycle()
+  var text = "cycle\t{cycle}\nplace\tstart\tduration\tname\n"
+  for resource in 1..table.plan.resources.size { add_runs(edit text, table, resource, cycle) }
+  add_runs(edit text, table, network, cycle)
+  text
+}
+
+fn add_runs(edit text: Text, table: Timetable, resource: Size, cycle: Length) {
+  for row in runs.rows_on(table, resource, cycle) {
+    name = if row.job is some(job) { table.plan.jobs[job].name } else { spare_name }
+    text += "{table.plan.resources[resource]}\t{row.start}\t{row.duration}\t{name}\n"
   }
 }
 
@@ -92,11 +123,7 @@ fn describe_changes(table: Timetable, changes: Changes, is_fewest: Bool) -> Text
   removed = changes.removed.map(job => "  removed {name_and_place(changes.running, job)}\n")
   "Changes: {moved.size} moved, {added.size} added, {removed.size} removed, {kept} kept\n"
     + (moved + added + removed).join("")
-    + if is_fewest {
-      ""
-    } else {
-      "Fewer moves may be enough. A higher --effort may find them.\n"
-    }
+    + if is_fewest { "" } else { "{fewer_moves_warning}\n" }
 }
 
 fn name_and_place(plan: Plan, job: Size) -> Text {

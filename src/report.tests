@@ -405,3 +405,32 @@ test "says so if fewer moves may be enough, also with --pin" {
 
     """
 }
+
+test "the printed runs are those of the printed table, with or without a running plan" {
+  var rng = random.new(each(115..120)), tables = 0
+  for _ in 0..100 {
+    plan = samples.tiny_machine(edit rng)
+    running: Plan? = if rng.below(2) == 0 { samples.running_before(edit rng, plan) } else { none }
+    answer = solve.solve(plan, 1, running)
+    if not model.has_table(plan) {
+      expect describe_runs(answer) == describe(answer)
+      continue
+    }
+
+    rows = read_table(describe(answer).cut_text("\nChanges: ").0, plan)[..plan.jobs.size]
+    cycle = model.cycle_of(rows.map(row => row.slot))
+    var expected = "cycle\t{cycle}\nplace\tstart\tduration\tname\n"
+    for place in ["a", "b", "network"] {
+      jobs =
+        rows.filter(row => plan.resources[row.resource] == place).map(row => (row.name, row.slot))
+      for (start, duration, name) in model.rows_of_runs(jobs, cycle) {
+        expected += "{place}\t{start}\t{duration}\t{name}\n"
+      }
+    }
+
+    expect describe_runs(answer) == expected
+    tables += 1
+  }
+
+  expect tables > 20
+}
