@@ -85,5 +85,8 @@ fn main() -> u8 {
 
   io.write_stdout(output) catch e { return report_error("the output is incomplete: {e}") }
 
+  // The list of runs has no place for this, and silence would mean that no table moves fewer.
+  if options.runs and answer is :changed(_, _, false) { io.print_error(report.fewer_moves_warning) }
+
   exit_code(answer)
 }

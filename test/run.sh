@@ -45,6 +45,18 @@ sed 's/$/ at 0us/' hard.plan > running.plan
 expect_exit 3 "$PROGRAM" hard.plan --effort 1 --keep running.plan
 diff first out
 
+# So many of these overlap that the fewest moves can't be settled.
+for n in $(seq 0 59); do
+  echo "message m$n every $((1 << n % 3))ms takes $((20 + n % 7))us at $((n * n * 37 % 1000))us"
+done > running.plan
+sed 's/ at .*//' running.plan > loose.plan
+expect_exit 0 "$PROGRAM" loose.plan --effort 1 --keep running.plan
+diff /dev/null err
+grep 'Fewer moves may be enough' out > warning
+expect_exit 0 "$PROGRAM" loose.plan --effort 1 --keep running.plan --runs
+diff warning err
+if grep -v -e '^cycle' -e '^place' -e '^network' out; then exit 1; fi
+
 expect_exit 2 "$PROGRAM" missing
 expect_text err 'no such file or folder'
 
