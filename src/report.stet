@@ -7,7 +7,6 @@ import ./plan { Chain, Job, Plan, network, spare_name }
 import ./runs
 import ./solve { Answer }
 import ./timetable { Timetable }
-import ./timing { Length }
 
 pub const fewer_moves_warning = "Fewer moves may be enough. A higher --effort may find them."
 
@@ -50,15 +49,14 @@ pub fn describe_runs(answer: Answer) -> Text uses nothing {
 fn list_of_runs(table: Timetable) -> Text {
   if runs.are_too_many(table) { fail TooManyRuns {} }
 
-  cycle = table.plan.cycle()
-  var text = "cycle\t{cycle}\nplace\tstart\tduration\tname\n"
-  for resource in 1..table.plan.resources.size { add_runs(edit text, table, resource, cycle) }
-  add_runs(edit text, table, network, cycle)
+  var text = "cycle\t{table.plan.cycle()}\nplace\tstart\tduration\tname\n"
+  for resource in 1..table.plan.resources.size { add_runs(edit text, table, resource) }
+  add_runs(edit text, table, network)
   text
 }
 
-fn add_runs(edit text: Text, table: Timetable, resource: Size, cycle: Length) {
-  for row in runs.rows_on(table, resource, cycle) {
+fn add_runs(edit text: Text, table: Timetable, resource: Size) {
+  for row in runs.rows_on(table, resource) {
     name = if row.job is some(job) { table.plan.jobs[job].name } else { spare_name }
     text += "{table.plan.resources[resource]}\t{row.start}\t{row.duration}\t{name}\n"
   }

@@ -11,7 +11,7 @@ fn table_for(plan: Plan) -> Timetable {
 }
 
 fn named_rows(table: Timetable, resource: Size) -> List<(Int, Int, Text)> {
-  rows_on(table, resource, table.plan.cycle()).map(row => {
+  rows_on(table, resource).map(row => {
     name: Text = if row.job is some(job) { table.plan.jobs[job].name } else { "(spare)" }
     (Int(row.start), Int(row.duration), name)
   })
