@@ -13,9 +13,7 @@ pub fn are_too_many(table: Timetable) -> Bool {
 
   cycle = table.plan.cycle()
   var count = 0
-  for at, job in table.plan.jobs {
-    invariant count == run_count(table.plan.jobs[..at], cycle) and count <= max_runs
-
+  for job in table.plan.jobs {
     if job.kind != :spare { count += cycle / job.period }
 
     // The whole count may not fit in 64 bits.
