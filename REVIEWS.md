@@ -1,5 +1,99 @@
 # Reviews
 
+## 2027-01-09, second review, of 392cbe6
+One new bug: an answer that's missing or left unsure. I saw no wrong table and no panic. The code is
+the same as in the review below, so its bug is still open.
+
+### Bug: one slow task on the machine, and a new slow chain gets no sure answer
+Take the packaging example with one logging task, pin it, and add one five-step chain that's as slow
+as that task. That's 22 jobs, and nothing is over 42% busy.
+
+**1. Added to the pinned plan, it can get no answer.**
+
+    stet build
+    { cat examples/packaging.plan; echo 'task log on sealer every 60s takes 100us'; } > tmp/a.plan
+    tmp/main tmp/a.plan --pin > tmp/old.plan
+    cat tmp/old.plan - > tmp/new.plan <<END
+    task s on motion every 60s takes 100us
+    message m every 60s takes 200us
+    task c on sealer every 60s takes 400us
+    message n every 60s takes 200us
+    task d on infeed every 60s takes 200us
+    chain new within 1200us: s -> m -> c -> n -> d
+    END
+    tmp/main tmp/new.plan
+
+**The right answer** is a conflict, exit 1, which says that `new` needs 1230 us. With the `log` line
+taken out of tmp/new.plan, the program says so in under 0.1 s. `log` isn't one of the lines that
+conflict. The plan is of none of the kinds on which README.md says that the search may give up: the
+new chain has one period, and shares no step.
+
+**What it did:** after 6 to 9 s, "No table was found, but one may exist", exit 3. `--effort 100`
+finds the conflict. This was 1 of 400 such chains, with periods of 1 s, 10 s or 60 s.
+
+**2. With `--keep`, it often can't settle three moves or fewer.**
+
+    { cat examples/packaging.plan; echo 'task log on sealer every 1s takes 100us'; } > tmp/a.plan
+    tmp/main tmp/a.plan --pin > tmp/old.plan
+    cat tmp/a.plan - > tmp/new.plan <<END
+    task s on sealer every 1s takes 200us
+    message m every 1s takes 120us
+    task c on infeed every 1s takes 400us
+    message n every 1s takes 200us
+    task d on motion every 1s takes 300us
+    chain new within 1320us: s -> m -> c -> n -> d
+    END
+    tmp/main tmp/new.plan --keep tmp/old.plan
+
+**The right answer** is three moves and no warning, which `--effort 30` gives. The ticket for
+`--keep` (532a671) asks for "the fewest moves without that line at the default effort, at least
+whenever three are enough", on machines that are larger and busier than this one. README.md's
+version of that makes no exception for slow jobs. With `log` taken out of tmp/new.plan, it's settled
+in 0.1 s.
+
+**What it did:** three moves, and then `Fewer moves may be enough`. So did 69 of the same 400
+chains, and in 62 of those three moves or fewer were enough, sometimes just one. Those 62 did have
+the fewest, but the engineer can't know that. Another moved six where five are enough. With 20 ms in
+place of the slow period, each of the 69 is settled within 0.3 s.
+
+It happens at the ticket's size too: on 8 of 1,600 machines of 100 jobs, where three moves were
+enough. Each of those had a new chain with a step of 1 s or 10 s. Five still had the warning at
+`--effort 100`.
+
+### For the owner to decide
+README.md says that longer spare slots may exist, so I don't count this as a bug.
+- **A spare row may be shorter than the gap that it sits in.** This plan shows 404 us every 1000 us,
+  at 552. Pin it, and the very same offsets show 450 us there:
+
+      controller a
+      task t0 on a every 2ms takes 150us
+      task t1 on a every 5ms takes 100us
+      task t2 on a every 10ms takes 150us
+      task t3 on a every 1ms takes 50us
+      task t4 on a every 2ms takes 200us
+      task t5 on a every 1ms takes 200us
+
+  In 21 of 336 larger plans, some place's fastest spare row was over a tenth too short in that way,
+  and once it was 51 us for a gap of 112. An engineer could conclude that an addition won't fit when
+  it does. The pinned plan's table showed the whole gap each time.
+
+### What I tried
+Tables from the first two items were judged by a separate checker, written for this review. I didn't
+check conflicts against a model, as the review below did.
+- 1,200 plans of up to 32 axes: with a period that's full or nearly so, among up to 1,900 other
+  jobs, and beside slower work or other chains. All got an answer, with no warning.
+- `--keep` on the 1,600 machines above and on 40 of up to 2,000 jobs, with chains of mixed periods,
+  and periods that don't divide each other. None moved more than I knew to be enough.
+- 25,000 plans of a few dozen jobs at most, with some offsets fixed, camera rates such as 16667 us,
+  and periods of up to an hour. Five gave up, all with periods over 100,000 times apart.
+- 600 three-step chains added to the packaging example with slow tasks, pinned and with `--keep`.
+  All got a sure answer.
+- 2,000 jobs with hundreds of different periods, an overloaded controller of 2,000, and an OLD with
+  every offset at 0. None took over 5 s.
+- Odd and repeated options, UTF-16, a file name that isn't UTF-8, a plan given twice, and OLD
+  through a link or cut short. An OLD that's cut at the end of a line can't be told from a whole
+  one, so the jobs that it lost are listed as added.
+
 ## 2027-01-09, of f7d6440
 One bug: a missing answer. I saw no wrong table, conflict, list of changes or list of runs, and no
 panic.
