@@ -516,6 +516,172 @@ test "a new period or controller makes a job both added and removed" with scenar
   })
 }
 
+test "a message with a new sender is both added and removed" with scenarios {
+  old_plan = """
+    controller infeed
+    controller sealer
+    task check_film on infeed every 1000us takes 100us at 0us
+    message status every 1000us takes 50us at 100us
+    task check_jaw on sealer every 1000us takes 100us at 150us
+    chain watch within 3000us: check_film -> status -> check_jaw
+
+    """
+  plan = """
+    controller infeed
+    controller sealer
+    task check_film on infeed every 1ms takes 100us
+    message status every 1ms takes 50us at 100us
+    task check_jaw on sealer every 1ms takes 100us
+    chain watch within 3ms: check_jaw -> status -> check_film
+
+    """
+  expect_change(old_plan, plan, CommandResult {
+    stdout: """
+      The cycle is 1000 us long. All times are in microseconds.
+
+      Controller infeed, 10% busy
+        offset  duration  period  name
+             0       100    1000  check_film
+           100       900    1000  (spare)
+
+      Controller sealer, 10% busy
+        offset  duration  period  name
+           150       100    1000  check_jaw
+           250       900    1000  (spare)
+
+      Network, 5% busy
+        offset  duration  period  name
+           100        50    1000  status
+           150       950    1000  (spare)
+
+      Chains
+        worst delay  deadline  margin  chain
+               1950      3000    1050  watch
+
+      Changes: 0 moved, 1 added, 1 removed, 2 kept
+        added status on network at 100
+        removed status on network
+
+      """,
+  })
+}
+
+test "a message with a new sender may go anywhere, and that's no move" with scenarios {
+  old_plan = """
+    controller infeed
+    controller sealer
+    task read_mark on infeed every 1000us takes 100us at 200us
+    message mark every 1000us takes 50us at 300us
+    task move_jaw on sealer every 1000us takes 300us at 400us
+    chain cut within 500us: read_mark -> mark -> move_jaw
+
+    """
+  plan = """
+    controller infeed
+    controller winder
+    controller sealer
+    task read_mark on winder every 1ms takes 100us
+    message mark every 1ms takes 50us
+    task move_jaw on sealer every 1ms takes 300us
+    chain cut within 450us: read_mark -> mark -> move_jaw
+
+    """
+  expect_change(old_plan, plan, CommandResult {
+    stdout: """
+      The cycle is 1000 us long. All times are in microseconds.
+
+      Controller infeed, unused
+
+      Controller winder, 10% busy
+        offset  duration  period  name
+           250       100    1000  read_mark
+           350       900    1000  (spare)
+
+      Controller sealer, 30% busy
+        offset  duration  period  name
+           400       300    1000  move_jaw
+           700       700    1000  (spare)
+
+      Network, 5% busy
+        offset  duration  period  name
+           350        50    1000  mark
+           400       950    1000  (spare)
+
+      Chains
+        worst delay  deadline  margin  chain
+                450       450       0  cut
+
+      Changes: 0 moved, 2 added, 2 removed, 1 kept
+        added read_mark on winder at 250
+        added mark on network at 350
+        removed read_mark on infeed
+        removed mark on network
+
+      """,
+  })
+}
+
+test "a message is kept with another feeding task, or if one plan has it in no chain"
+    with scenarios {
+  old_plan = """
+    controller infeed
+    controller sealer
+    task read_mark on infeed every 1000us takes 100us at 0us
+    task read_tension on infeed every 1000us takes 100us at 100us
+    task move_jaw on sealer every 1000us takes 300us at 350us
+    message mark every 1000us takes 50us at 200us
+    message status every 1000us takes 50us at 250us
+    message alarm every 1000us takes 50us at 300us
+    chain cut within 1000us: read_mark -> mark -> move_jaw
+    chain film within 1000us: read_tension -> status -> move_jaw
+
+    """
+  plan = """
+    controller sealer
+    controller infeed
+    task read_mark on infeed every 1ms takes 100us
+    task read_tension on infeed every 1ms takes 100us
+    task move_jaw on sealer every 1ms takes 300us
+    message mark every 1ms takes 50us
+    message status every 1ms takes 50us
+    message alarm every 1ms takes 50us
+    chain cut within 1ms: read_tension -> mark -> move_jaw
+    chain watch within 2ms: move_jaw -> alarm -> read_mark
+
+    """
+  expect_change(old_plan, plan, CommandResult {
+    stdout: """
+      The cycle is 1000 us long. All times are in microseconds.
+
+      Controller sealer, 30% busy
+        offset  duration  period  name
+           350       300    1000  move_jaw
+           650       700    1000  (spare)
+
+      Controller infeed, 20% busy
+        offset  duration  period  name
+             0       100    1000  read_mark
+           100       100    1000  read_tension
+           200       800    1000  (spare)
+
+      Network, 15% busy
+        offset  duration  period  name
+           200        50    1000  mark
+           250        50    1000  status
+           300        50    1000  alarm
+           350       850    1000  (spare)
+
+      Chains
+        worst delay  deadline  margin  chain
+                550      1000     450  cut
+               1750      2000     250  watch
+
+      Changes: 0 moved, 0 added, 0 removed, 6 kept
+
+      """,
+  })
+}
+
 test "a conflict is the same with --keep" with scenarios {
   plan = """
     controller infeed
