@@ -26,6 +26,16 @@ pub spec fn is_carried_over(plan: Plan, job: Int, running: Plan, earlier: Int) -
   as_seen(now.name) == as_seen(before.name)
     and as_seen(place) == as_seen(old_place)
     and now.period == before.period
+    and not has_new_sender(plan, job, running, earlier)
+}
+
+// Each plan has the message in a chain, and they give it different senders.
+spec fn has_new_sender(plan: Plan, message: Int, running: Plan, earlier: Int) -> Bool {
+  any sender, name in plan.resources, old_sender, old_name in running.resources {
+    plan.is_sender(sender, message)
+      and running.is_sender(old_sender, earlier)
+      and as_seen(name) != as_seen(old_name)
+  }
 }
 
 // The job is carried over from one that runs at `home`, or if that's none, it isn't carried over.

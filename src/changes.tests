@@ -1,4 +1,7 @@
+import random
+import ./model
 import ./parse { parse, parse_pinned }
+import ./samples
 
 const running = """
   controller Füller
@@ -41,4 +44,30 @@ test "jobs and controllers are matched by how their names look, and not by their
     task fi\u{200b}ll on Füller every 1ms takes 100us at 5us
     """)
     == ([:kept, :moved(0)], [1])
+}
+
+test "a job has a home just if the model carries it over" {
+  var rng = random.new(each(120..123)), new_senders = 0
+  for _ in 0..1000 {
+    plan = samples.tiny_machine(edit rng)
+    before = samples.running_before(edit rng, plan)
+    expect homes(plan, before) == model.homes(plan, before)
+    new_senders += plan.jobs.count(job => model.has_new_sender(plan, before, job.name))
+  }
+
+  expect new_senders > 10
+}
+
+test "senders are matched by how their names look, and not by their order" {
+  sent = parse_pinned(running + "\nchain c within 1s: fill -> größe -> heat")
+  plan = """
+    controller sealer
+    controller Fu\u{308}ller
+    message größe every 1ms takes 50us
+    task fill on Füller every 1ms takes 100us
+    task heat on sealer every 1ms takes 100us
+
+    """
+  expect homes(parse(plan + "chain c within 1s: fill -> größe -> fill"), sent) == [100, 0, 200]
+  expect homes(parse(plan + "chain c within 1s: heat -> größe -> heat"), sent) == [none, 0, 200]
 }

@@ -136,12 +136,35 @@ pub fn has_needless_move(plan: Plan, homes: [Offset?], slots: [Slot]) -> Bool {
 }
 
 // For plans that list the same controllers, and spell each name in one way.
-pub fn is_carried_over(job: Job, earlier: Job) -> Bool {
-  job.name == earlier.name and job.resource == earlier.resource and job.period == earlier.period
+pub fn is_carried_over(plan: Plan, job: Job, running: Plan, earlier: Job) -> Bool {
+  job.name == earlier.name
+    and job.resource == earlier.resource
+    and job.period == earlier.period
+    and not has_new_sender(plan, running, job.name)
+}
+
+pub fn has_new_sender(plan: Plan, running: Plan, name: Str) -> Bool {
+  senders(plan, name).any(now => senders(running, name).any(before => before != now))
+}
+
+fn senders(plan: Plan, name: Str) -> List<Size> {
+  var found = List<Size>()
+  for chain in plan.chains {
+    jobs = chain.steps.map(step => plan.jobs[step])
+    for position in 1..jobs.size {
+      if jobs[position].name == name and jobs[position].kind == :message {
+        found.push(jobs[position - 1].resource)
+      }
+    }
+  }
+
+  found
 }
 
 pub fn homes(plan: Plan, running: Plan) -> List<Offset?> {
-  plan.jobs.map(job => running.jobs.first_where(earlier => is_carried_over(job, earlier))?.fixed)
+  plan.jobs.map(
+    job => running.jobs.first_where(earlier => is_carried_over(plan, job, running, earlier))?.fixed
+  )
 }
 
 // The start, duration and name of each row that `--runs` lists for a place with these jobs.

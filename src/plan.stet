@@ -82,6 +82,10 @@ pub spec fn Plan.has_one_sender_each(self) -> Bool {
   }
 }
 
+pub spec fn Plan.is_sender(self, controller: Size, message: Int) -> Bool {
+  0 <= message < @jobs.size and any chain in @chains { @sends(controller, message, chain) }
+}
+
 // In this chain, the step just before the message is on this controller.
 pub spec fn Plan.sends(self, controller: Size, message: Size, chain: Chain) -> Bool {
   any position in 1..chain.steps.size {

@@ -350,7 +350,7 @@ fn list_of_changes(running: Plan, plan: Plan, rows: [Row]) -> Text {
   }
 
   for earlier in running.jobs {
-    if plan.jobs.any(job => model.is_carried_over(job, earlier)) { continue }
+    if plan.jobs.any(job => model.is_carried_over(plan, job, running, earlier)) { continue }
     removed.push("  removed {earlier.name} on {running.resources[earlier.resource]}\n")
   }
 

@@ -223,7 +223,7 @@ pub fn busy_machine(edit rng: random.Rng) -> Plan {
 }
 
 // What ran before the plan: most of its jobs at any offsets, some with another period, and maybe
-// one job more.
+// one job more. Most of its messages are in a chain, from any of its tasks.
 pub fn running_before(edit rng: random.Rng, plan: Plan) -> Plan {
   var jobs = plan.jobs.filter(_ => rng.below(6) != 0)
   if rng.below(3) == 0 { jobs.push(Job { ..plan.jobs[0], name: "gone" }) }
@@ -233,5 +233,14 @@ pub fn running_before(edit rng: random.Rng, plan: Plan) -> Plan {
   }
 
   rng.shuffle(edit jobs)
-  Plan { resources: plan.resources, jobs }
+  var running = Plan { resources: plan.resources, jobs }
+  tasks = running.all_jobs().filter(job => running.jobs[job].kind == :task)
+  for message in running.jobs_on(network) {
+    if rng.below(4) == 0 { continue }
+
+    task = rng.choice(tasks) else break
+    running.chains.push(Chain { name: "old{message}", deadline: 1, steps: [task, message, task] })
+  }
+
+  running
 }
