@@ -1,10 +1,5 @@
 # Notes
 
-## Open questions
-- Can the controllers load a run that crosses the end of the cycle? `--runs` lists it as one row,
-  whose start and duration add up to more than the cycle. The time that it takes from the next cycle
-  comes before the place's first run, but isn't shown as `(spare)`, since that would break rule 5.
-
 ## Rules that must always hold
 1. Nothing overlaps on a controller or on the network, not even across the end of the cycle.
 2. Every task and message that I listed is in the table, and recurs at exactly its period.
@@ -14,7 +9,8 @@
 5. Room that I'm shown is really free, so a task that I add there moves nothing else.
 6. The same plan always gives the same table, with the same effort and version of the program.
 7. No table that I'm given has two controllers sending one message.
-8. The list of changes is true and complete: whatever it doesn't name runs exactly where it did.
+8. The list of changes is true and complete: whatever it doesn't name runs exactly where it did, and
+   from the same sender if both plans give one.
 9. Unless I'm told that fewer moves may be enough, no table for my plan moves fewer.
 10. The list of runs is of the very table that I get without `--runs`: every run is there, at its
     own start.
@@ -57,8 +53,9 @@
 - `--keep` matches the names of jobs and controllers as a plan does, so invisible characters and the
   way an accent is typed don't count. What's removed is printed as OLD spells it, and the rest as
   PLAN does.
-- What's a mistake in any plan is one in OLD too, even in a chain, though its chains aren't used.
-  That includes a message with two senders, and having no jobs. An error calls `-` standard input.
+- What's a mistake in any plan is one in OLD too, even in a chain, though its chains only say who
+  sends each message. That includes a message with two senders, and having no jobs. An error calls
+  `-` standard input.
 - With `--keep`, the fewest moves come after deadlines and before room.
 - The search for fewer moves gets half as much effort again as the search for a table. It also runs
   if that search gave up, so `--keep` may find a table where there's exit code 3 without it.

@@ -5,15 +5,42 @@ import ./plan { Job, Plan }
 import ./timetable { Timetable, is_table }
 import ./timing { Length, Offset, Slot }
 
-// A job is carried over if all of this stays the same.
-data Identity { name: Text, place: Text, period: Length }
+// Only a message that's in a chain has a sender.
+data Identity { name: Text, place: Text, period: Length, senders: List<Text> }
+
+// Whether a job is carried over. A sender that just one of the plans gives makes no difference.
+fn Identity.continues(self, earlier: Identity) -> Bool {
+  @period == earlier.period
+    and @name == earlier.name
+    and @place == earlier.place
+    and @senders.all(sender => earlier.senders.all(other => other == sender))
+}
 
 fn identities(plan: Plan) -> List<Identity> {
-  plan.jobs.map(job => Identity {
-    name: as_seen(job.name),
-    place: as_seen(plan.resources[job.resource]),
-    period: job.period,
+  claim result.size == plan.jobs.size
+  claim every job, identity in result { is_identity_of(identity, plan, job) }
+
+  senders = plan.senders_by_job()
+  List.filled_by(plan.jobs.size, job => Identity {
+    name: as_seen(plan.jobs[job].name),
+    place: as_seen(plan.resources[plan.jobs[job].resource]),
+    period: plan.jobs[job].period,
+    senders: senders[job].map(sender => as_seen(plan.resources[sender])),
   })
+}
+
+spec fn is_identity_of(identity: Identity, plan: Plan, index: Int) -> Bool {
+  job = plan.jobs.get(index) else return false
+  place = plan.resources.get(job.resource) else return false
+  identity.name == as_seen(job.name)
+    and identity.place == as_seen(place)
+    and identity.period == job.period
+    and (every sender, name in plan.resources {
+      if plan.is_sender(sender, index) { identity.senders.has(as_seen(name)) }
+    })
+    and every seen in identity.senders {
+      any sender, name in plan.resources { plan.is_sender(sender, index) and as_seen(name) == seen }
+    }
 }
 
 // The same rule for the claims, about these positions in the two plans.
@@ -56,7 +83,7 @@ pub fn homes(plan: Plan, running: Plan) -> List<Offset?> {
 
   known = identities(running)
   identities(plan).map(identity => {
-    job = running.jobs[try known.find(identity)]
+    job = running.jobs[try known.find_where(earlier => identity.continues(earlier))]
     job.fixed else panic("the parser has checked that every running job has an offset")
   })
 }
@@ -133,7 +160,12 @@ pub fn Changes.new(running: Plan, plan: Plan, table: Timetable) -> Changes {
   }
 
   (before, after) = (identities(running), identities(plan))
-  Changes { running, fates, removed: running.all_jobs().filter(job => not after.has(before[job])) }
+  prove every job, now in after, earlier, identity in before {
+    now.continues(identity) == is_carried_over(plan, job, running, earlier)
+  }
+
+  removed = running.all_jobs().filter(job => not after.any(now => now.continues(before[job])))
+  Changes { running, fates, removed }
 }
 
 pub fn Changes.moved_count(self) -> Size { @fates.count(fate => fate is :moved(_)) }

@@ -75,6 +75,39 @@ pub fn Plan.chains_by_job(self) -> List<List<Size>> {
   found
 }
 
+// The controllers that the chains have sending each job.
+pub fn Plan.senders_by_job(self) -> List<List<Size>> {
+  claim result.size == @jobs.size
+  claim every job, senders in result {
+    every controller: Size { senders.has(controller) == @is_sender(controller, job) }
+  }
+
+  var found = List.filled(@jobs.size, List<Size>())
+  for index, chain in @chains {
+    invariant every job, senders in found {
+      every controller: Size {
+        senders.has(controller) == any done in 0..index { @sends(controller, job, @chains[done]) }
+      }
+    }
+
+    spec before = found
+    for position in 1..chain.steps.size {
+      invariant every job, senders in found {
+        every controller: Size {
+          senders.has(controller)
+            == (before[job].has(controller)
+              or any done in 1..position { @sends_at(done, controller, job, chain) })
+        }
+      }
+
+      (feeder, step) = (chain.steps[position - 1], chain.steps[position])
+      if @jobs[step].kind == :message { _ = found[step].push_unique(@jobs[feeder].resource) }
+    }
+  }
+
+  found
+}
+
 // A message has one slot, so frames that two controllers sent in it would collide.
 pub spec fn Plan.has_one_sender_each(self) -> Bool {
   every one in @chains, other in @chains, message: Size, first: Size, second: Size {
@@ -83,16 +116,20 @@ pub spec fn Plan.has_one_sender_each(self) -> Bool {
 }
 
 pub spec fn Plan.is_sender(self, controller: Size, message: Int) -> Bool {
+  opaque
   0 <= message < @jobs.size and any chain in @chains { @sends(controller, message, chain) }
 }
 
 // In this chain, the step just before the message is on this controller.
 pub spec fn Plan.sends(self, controller: Size, message: Size, chain: Chain) -> Bool {
-  any position in 1..chain.steps.size {
-    chain.steps[position] == message
-      and @jobs.get(message)?.kind == :message
-      and @jobs.get(chain.steps[position - 1])?.resource == controller
-  }
+  any position in 1..chain.steps.size { @sends_at(position, controller, message, chain) }
+}
+
+spec fn Plan.sends_at(self, position: Int, controller: Size, message: Size, chain: Chain) -> Bool {
+  0 < position < chain.steps.size
+    and chain.steps[position] == message
+    and @jobs.get(message)?.kind == :message
+    and @jobs.get(chain.steps[position - 1])?.resource == controller
 }
 
 // A plan of just these jobs, in this order, with the chains that need no others.
