@@ -1114,3 +1114,95 @@ test "refuses --runs with --pin, whether or not there's a table" with scenarios 
   plan = "controller sealer\ntask move_jaw on sealer every 1ms takes {duration} at 0us\n"
   expect_runs(plan, error("--runs can't be used with --pin"), options: "--pin")
 }
+
+const pinned_packaging = """
+  controller infeed
+  controller motion
+  controller sealer
+  task read_mark on infeed every 1000us takes 80us at 861us
+  task read_tension on infeed every 2000us takes 120us at 1341us
+  task drive_unwinder on infeed every 2000us takes 150us at 191us
+  task weigh_pack on infeed every 10000us takes 400us at 6941us
+  task correct_cut on motion every 1000us takes 220us at 61us
+  task hold_tension on motion every 2000us takes 300us at 1556us
+  task judge_weight on motion every 10000us takes 450us at 8556us
+  task drive_knife on sealer every 1000us takes 140us at 321us
+  task heat_jaws on sealer every 5000us takes 350us at 461us
+  task drive_rejector on sealer every 10000us takes 200us at 9461us
+  message mark every 1000us takes 40us at 21us
+  message knife_angle every 1000us takes 40us at 281us
+  message tension every 2000us takes 60us at 1461us
+  message torque every 2000us takes 60us at 61us
+  message weight every 10000us takes 120us at 7341us
+  message verdict every 10000us takes 40us at 9321us
+  # spare on network every 1000us takes 500us at 521us
+  # spare on infeed every 1000us takes 400us at 461us
+  # spare on motion every 1000us takes 275us at 281us
+  # spare on sealer every 1000us takes 510us at 811us
+  # spare on network every 2000us takes 220us at 1061us
+  # spare on infeed every 2000us takes 250us at 1941us
+  # spare on motion every 2000us takes 205us at 1856us
+  # spare on sealer every 5000us takes 350us at 2461us
+  # spare on network every 10000us takes 200us at 321us
+  # spare on infeed every 10000us takes 400us at 8941us
+  # spare on motion every 10000us takes 505us at 556us
+  # spare on sealer every 10000us takes 350us at 4461us
+  chain cut within 600us: read_mark -> mark -> correct_cut -> knife_angle -> drive_knife
+  chain film within 1000us: read_tension -> tension -> hold_tension -> torque -> drive_unwinder
+  chain reject within 3000us: weigh_pack -> weight -> judge_weight -> verdict -> drive_rejector
+
+  """
+
+fn expect_answer(plan: Str, expected: CommandResult) {
+  with_tool(() => { expect run_command("-", input: plan) == expected })
+}
+
+fn overlapping(lines: Str) -> CommandResult {
+  listing = lines.lines().map(line => "  {line}\n").join("")
+  CommandResult {
+    exit_code: 1,
+    stdout: "No table exists. These don't fit together:\n\n{listing}\n"
+      + "Every choice of offsets makes two of them overlap.\n"
+      + "The rest of the plan may have other conflicts.\n",
+  }
+}
+
+test "nine tasks don't fit where a pinned plan has gaps for eight" with scenarios {
+  logs = List.filled_by(9, n => "task log{n + 1} on motion every 20000us takes 400us\n")
+  fixed = """
+    controller motion
+    task correct_cut on motion every 1000us takes 220us at 61us
+    task hold_tension on motion every 2000us takes 300us at 1556us
+    task judge_weight on motion every 10000us takes 450us at 8556us
+
+    """
+  with_tool(() => {
+    expect run_command("-", input: pinned_packaging + logs[..8].join("")).exit_code == 0
+    expect run_command("-", input: pinned_packaging + logs.join(""))
+      == overlapping(fixed + logs.join(""))
+  })
+}
+
+test "eleven tasks don't fit in ten gaps that hold one each" with scenarios {
+  fixed = """
+    controller a
+    task f on a every 2000us takes 50us at 0us
+    task g on a every 2000us takes 50us at 1000us
+
+    """
+  plan = fixed + List.filled_by(11, n => "task t{n} on a every 10000us takes 500us\n").join("")
+  expect_answer(plan, overlapping(plan))
+}
+
+test "a slower fixed message takes its gap from every period of faster ones" with scenarios {
+  fixed = """
+    message sync every 5000us takes 50us at 0us
+    message status every 10000us takes 100us at 7300us
+
+    """
+  images = List.filled_by(12, n => "message image{n + 1} every 5000us takes 400us\n").join("")
+  expect_answer(
+    "controller camera\ntask look on camera every 5ms takes 1ms at 0us\n" + fixed + images,
+    overlapping(fixed + images),
+  )
+}
