@@ -111,6 +111,40 @@ pub fn time_waited_for(plan: Plan, chain: Chain) -> Int {
   plan.jobs[if chain.steps[1] == 0 { chain.steps[0] } else { chain.steps[1] }].duration
 }
 
+// The length of each gap that a job with this period could have among a resource's fixed jobs.
+pub fn gaps(plan: Plan, resource: Size, period: Int) -> List<Int> {
+  var runs = List<(Int, Int)>()
+  for job in plan.jobs {
+    if job.resource != resource { continue }
+
+    first = (job.fixed else continue) % period
+    var start = first
+    loop {
+      runs.push((start, start + job.duration))
+      start = (start + job.period) % period
+      if start == first { break }
+    }
+  }
+
+  runs.sort()
+  var lengths = List<Int>(), busy_until = (runs.map(run => run.1).max() else period) - period
+  if runs.is_empty() { return [period] }
+  for (start, end) in runs {
+    if start > busy_until { lengths.push(start - busy_until) }
+    busy_until = max(busy_until, end)
+  }
+
+  lengths
+}
+
+// The same as `has_table`, if the fixed jobs keep every rule, and the others are in no chain and
+// differ only in name.
+pub fn additions_fit(plan: Plan) -> Bool {
+  added = plan.jobs.filter(job => job.fixed is none)
+  job = added.first() else return true
+  gaps(plan, job.resource, job.period).sum(gap => gap / job.duration) >= added.size
+}
+
 // The fewest jobs that any table moves from their homes, or none if there's no table.
 pub fn fewest_moves(plan: Plan, homes: [Offset?], slots: [Slot] = []) -> Int? {
   job = plan.jobs.get(slots.size) else return 0

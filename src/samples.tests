@@ -1,8 +1,10 @@
 // Random plans for the tests.
 import random
+import ./budget { Budget }
 import ./delay
 import ./parse { parse }
 import ./plan { Chain, Job, Kind, Plan, network }
+import ./search
 import ./timing { Offset, Slot }
 
 // Each pair is a period and a duration.
@@ -190,10 +192,10 @@ pub fn with_easy_work(edit rng: random.Rng, axes: Plan) -> Plan {
 
 // 100 jobs, of which 60 are in five-step chains. Each resource is about 55% busy. Then comes one
 // more chain of the same kind.
-pub fn busy_machine(edit rng: random.Rng) -> Plan {
+pub fn busy_machine(edit rng: random.Rng, periods: [Int] = [1000, 2000, 4000, 8000]) -> Plan {
   var plan = Plan { resources: ["network", "a", "b", "c", "d"] }
   while plan.jobs.size < 105 {
-    (first, period) = (plan.jobs.size, [1000, 2000, 4000, 8000][rng.below(4)])
+    (first, period) = (plan.jobs.size, periods[rng.below(periods.size)])
     is_chain = first >= 40
     for position in 0..if is_chain { 5 } else { 1 } {
       resource = if position % 2 == 1 { network } else { rng.between(1, 4) }
@@ -213,13 +215,50 @@ pub fn busy_machine(edit rng: random.Rng) -> Plan {
     }
   }
 
-  busy = List.filled_by(plan.resources.size, resource => plan.busy_time(resource, 8000))
-  for edit job in plan.jobs { job.duration = job.duration * 4400 / busy[job.resource] }
+  cycle = plan.cycle()
+  busy = List.filled_by(plan.resources.size, resource => plan.busy_time(resource, cycle))
+  for edit job in plan.jobs {
+    job.duration = job.duration * cycle * 55 / 100 / busy[job.resource]
+  }
+
   for edit chain in plan.chains {
     chain.deadline = chain.steps.sum(step => plan.jobs[step].duration) * 3 / 2
   }
 
   plan
+}
+
+const fast_and_slow = [1000, 1000, 2000, 2000, 4000, 10_000, 20_000, 100_000, 1_000_000, 60_000_000]
+
+// The first 100 jobs of a busy machine, with periods from 1 ms to 60 s and every offset fixed.
+pub fn pinned_machine(edit rng: random.Rng) -> Plan {
+  loop {
+    whole = busy_machine(edit rng, fast_and_slow)
+    var plan = whole.only(whole.all_jobs()[..100]), budget = Budget { left: 2_000_000 }
+    :fits(offsets) = search.decide(plan, edit budget) else continue
+    for job, offset in offsets { plan.jobs[job].fixed = offset }
+    return plan
+  }
+}
+
+// Fixed messages that leave one gap of 900 us in their cycle. The first runs every millisecond.
+// Each factor makes the period that much longer, and all but one of its gaps get a short message.
+pub fn one_gap_left(edit rng: random.Rng, factors: [Int]) -> Plan {
+  var gap = rng.below(400), period = 1000
+  var text = "message fast every 1ms takes 100us at {(gap + 900) % 1000}us\n"
+  for factor in factors {
+    spared = rng.below(factor)
+    for run in 0..factor {
+      offset = gap + run * period + 425
+      if run == spared { continue }
+      text += "message m{offset} every {factor * period}us takes 50us at {offset}us\n"
+    }
+
+    gap += spared * period
+    period *= factor
+  }
+
+  parse(text)
 }
 
 // What ran before the plan: most of its jobs at any offsets, some with another period, and maybe

@@ -2,7 +2,7 @@ import random
 import ./conflict { Need }
 import ./model
 import ./parse { parse }
-import ./plan { Job }
+import ./plan { Job, network }
 import ./samples
 
 fn stretched(plan: Plan, factor: Int) -> Plan {
@@ -240,4 +240,73 @@ test "the old offsets give a table for a plan that the search gives up on" {
   plan = Plan { ..running, jobs: running.jobs.map(job => Job { ..job, fixed: none }) }
   expect solve(plan, 1) is :undecided(_)
   expect solve(plan, 1, running) is :changed(_, found, true) and found.moved_count() == 0
+}
+
+fn with_additions(pinned: Plan, count: Int, resource: Size, period: Int, duration: Int) -> Plan {
+  kind: plan.Kind = if resource == network { :message } else { :task }
+  added = List.filled_by(count, n => Job { name: "added{n}", kind, resource, period, duration })
+  Plan { ..pinned, jobs: pinned.jobs + added }
+}
+
+test "the model of like additions agrees with trying every table" {
+  var rng = random.new(each(130..133)), tables = 0, conflicts = 0
+  for _ in 0..200 {
+    var pinned = Plan { ..samples.tiny_plan(edit rng), chains: [] }
+    for edit job in pinned.jobs { job.fixed = Offset(rng.below(job.period)) }
+    if not model.has_table(pinned) { continue }
+
+    period = [4, 6, 8, 12][rng.below(4)]
+    plan = with_additions(pinned, rng.between(1, 3), rng.below(3), period, rng.between(1, 4))
+    has_table = model.has_table(plan)
+    expect model.additions_fit(plan) == has_table
+    if has_table { tables += 1 } else { conflicts += 1 }
+  }
+
+  expect tables > 20 and conflicts > 20
+}
+
+// The answer at the default effort, without the time that making room takes.
+fn conflict_in(plan: Plan) -> Conflict? {
+  if has_checked_table(plan) { return none }
+
+  :conflict(found) = solve(plan, 10) else panic("expected a conflict")
+  expect found.is_minimal
+  found
+}
+
+test "like additions that just fill a pinned machine's gaps fit, and one more is a conflict" {
+  var rng = random.new(each(133..137)), overlaps = 0
+  for _ in 0..8 {
+    pinned = samples.pinned_machine(edit rng)
+    (resource, period) = (rng.below(5), [1000, 5000, 20_000, 30_000][rng.below(4)])
+    gaps = model.gaps(pinned, resource, period)
+    duration = rng.choice(gaps) else continue
+    count = min(gaps.sum(gap => gap / duration), 32)
+    expect conflict_in(with_additions(pinned, count, resource, period, duration)) is none
+
+    plan = with_additions(pinned, count + 1, resource, period, duration)
+    if model.additions_fit(plan) { continue }
+
+    found = conflict_in(plan) else panic("there's no table")
+    part = found.part
+    expect part.chains.is_empty() and not model.additions_fit(part)
+    for gone in part.all_jobs() {
+      expect model.additions_fit(part.only(part.all_jobs().filter(job => job != gone)))
+    }
+
+    if found.reason is :no_offsets { overlaps += 1 }
+  }
+
+  expect overlaps > 2
+}
+
+test "like additions find the last gaps in a minute, and one more is a conflict" {
+  (factors, count) =
+    each(([2, 5, 2, 5, 2, 5, 2, 5, 2, 3], 1), ([4, 5, 10, 10], 30), ([5, 5, 5, 5, 3], 32))
+  var rng = random.new(count)
+  pinned = samples.one_gap_left(edit rng, factors)
+  expect conflict_in(with_additions(pinned, count, network, 60_000_000, 500)) is none
+
+  plan = with_additions(pinned, count + 1, network, 60_000_000, 500)
+  expect conflict_in(plan)?.part == plan
 }
