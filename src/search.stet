@@ -1,5 +1,6 @@
 // Decides whether a plan has a table, by the quickest means that works.
 import random
+import ./additions
 import ./budget { Budget }
 import ./crowding
 import ./exhaustive
@@ -24,7 +25,8 @@ pub fn decide(plan: Plan, edit budget: Budget) -> Verdict {
 }
 
 // The searches take turns that grow longer. The quick one shows where the trouble is, and the
-// exhaustive one starts there. Both are slow with queues, so those get a turn of their own.
+// exhaustive one starts there. Both are slow with queues and with like additions, so those get
+// turns of their own.
 fn alternate(plan: Plan, queues: [Queue], edit budget: Budget) -> Verdict {
   claim if result is :impossible(part) { has_no_table(part) }
 
@@ -40,6 +42,12 @@ fn alternate(plan: Plan, queues: [Queue], edit budget: Budget) -> Verdict {
       :fits(offsets) => return :fits(offsets)
       :impossible(part) => return :impossible(part)
       :unknown => turn += turn / 2
+    }
+
+    match budget.lend(turn / 4, (edit part) => additions.fill_gaps(plan, edit part)) {
+      :fits(offsets) => return :fits(offsets)
+      :impossible(part) => return :impossible(part)
+      :unknown => {}
     }
 
     for each in queues {

@@ -276,7 +276,7 @@ fn conflict_in(plan: Plan) -> Conflict? {
 
 test "like additions that just fill a pinned machine's gaps fit, and one more is a conflict" {
   var rng = random.new(each(133..137)), overlaps = 0
-  for _ in 0..8 {
+  for _ in 0..20 {
     pinned = samples.pinned_machine(edit rng)
     (resource, period) = (rng.below(5), [1000, 5000, 20_000, 30_000][rng.below(4)])
     gaps = model.gaps(pinned, resource, period)
