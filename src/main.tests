@@ -1206,3 +1206,72 @@ test "a slower fixed message takes its gap from every period of faster ones" wit
     overlapping(fixed + images),
   )
 }
+
+const with_slow_log = """
+  controller infeed
+  controller motion
+  controller sealer
+  task read_tension on infeed every 2000us takes 120us at 394us
+  task weigh_pack on infeed every 10000us takes 400us at 1994us
+  task correct_cut on motion every 1000us takes 220us at 61us
+  task hold_tension on motion every 2000us takes 300us at 591us
+  task judge_weight on motion every 10000us takes 450us at 3591us
+  task drive_knife on sealer every 1000us takes 140us at 321us
+  message mark every 1000us takes 40us at 21us
+  message knife_angle every 1000us takes 40us at 281us
+  message tension every 2000us takes 60us at 514us
+  message torque every 2000us takes 60us at 1061us
+  message weight every 10000us takes 120us at 2394us
+  task log on sealer every 60000000us takes 100us at 520us
+
+  """
+
+const slow_chain = """
+  task s on motion every 60000000us takes 100us
+  message m every 60000000us takes 200us
+  task c on sealer every 60000000us takes 400us
+  message n every 60000000us takes 200us
+  task d on infeed every 60000000us takes 200us
+  chain new within 1200us: s -> m -> c -> n -> d
+
+  """
+
+test "a slow chain is told its deadline, without the slow task that plays no part" with scenarios {
+  expect_answer(with_slow_log + slow_chain, CommandResult {
+    exit_code: 1,
+    stdout: """
+      No table exists. These don't fit together:
+
+        controller infeed
+        controller motion
+        controller sealer
+        task read_tension on infeed every 2000us takes 120us at 394us
+        task hold_tension on motion every 2000us takes 300us at 591us
+        task drive_knife on sealer every 1000us takes 140us at 321us
+        message mark every 1000us takes 40us at 21us
+        message knife_angle every 1000us takes 40us at 281us
+        message tension every 2000us takes 60us at 514us
+        task s on motion every 60000000us takes 100us
+        message m every 60000000us takes 200us
+        task c on sealer every 60000000us takes 400us
+        message n every 60000000us takes 200us
+        task d on infeed every 60000000us takes 200us
+        chain new within 1200us: s -> m -> c -> n -> d
+
+      With no other change, chain new would need a deadline of at least 1230 us.
+      The rest of the plan may have other conflicts.
+
+      """,
+  })
+}
+
+test "one move for a slow chain is known to be the fewest" with scenarios {
+  unpinned = with_slow_log.lines().map(line => "{line.cut_text(" at ").0}\n").join("")
+  with_tool(() => {
+    scenarios.write_file("running.plan", with_slow_log)
+    result = run_command("- --keep running.plan", input: unpinned + slow_chain)
+    expect result.exit_code == 0
+      and result.stdout.contains("\nChanges: 1 moved, 5 added, 0 removed")
+    expect not result.stdout.contains("Fewer moves")
+  })
+}
