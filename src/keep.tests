@@ -1,5 +1,6 @@
 import random
 import ./model
+import ./plan { Job }
 import ./samples
 import ./search
 import ./timetable
@@ -67,4 +68,22 @@ test "a busy machine with a new chain or a longer task gets the fewest moves, if
   }
 
   expect every count in 0..=3 { counts.has(count) }
+}
+
+test "slow jobs don't cost a new chain the fewest moves, if three are enough" {
+  set_time_limit(120s)
+  var rng = random.new(each(160..164)), with_moves = 0
+  for _ in 0..3 {
+    pinned = samples.pinned_machine(edit rng)
+    machine = Plan { ..pinned, jobs: pinned.jobs.map(job => Job { ..job, fixed: none }) }
+    for period in [2000, 1_000_000, 60_000_000] {
+      plan = samples.with_new_chain(edit rng, machine, period)
+      var plenty = Budget { left: 10_000_000 }
+      if search.decide(plan, edit plenty) is not :fits(_) { continue }
+
+      if expect_fewest(plan, pinned.jobs.filter_map(job => job.fixed)) > 0 { with_moves += 1 }
+    }
+  }
+
+  expect with_moves > 0
 }

@@ -241,6 +241,37 @@ pub fn pinned_machine(edit rng: random.Rng) -> Plan {
   }
 }
 
+// Adds a chain of up to five steps with this period, and with little or no slack. Now and then, a
+// step is a task that the machine has already.
+pub fn with_new_chain(edit rng: random.Rng, machine: Plan, period: Int) -> Plan {
+  var plan = machine, steps = List<Size>()
+  for position in 0..[3, 5, 5][rng.below(3)] {
+    resource = if position % 2 == 1 { network } else { rng.between(1, 4) }
+    kind: Kind = if resource == network { :message } else { :task }
+    known = machine.jobs_on(resource).filter(job => machine.jobs[job].period == period)
+    if kind == :task
+        and rng.below(8) == 0
+        and rng.choice(known) is some(job)
+        and not steps.has(job) {
+      steps.push(job)
+      continue
+    }
+
+    steps.push(plan.jobs.size)
+    plan.jobs.push(Job {
+      name: "new{position}",
+      kind,
+      resource,
+      period,
+      duration: rng.between(50, 300),
+    })
+  }
+
+  least = steps.sum(step => plan.jobs[step].duration)
+  plan.chains.push(Chain { name: "new", deadline: least + least * rng.below(3) / 10, steps })
+  plan
+}
+
 // Fixed messages that leave one gap of 900 us in their cycle. The first runs every millisecond.
 // Each factor makes the period that much longer, and all but one of its gaps get a short message.
 pub fn one_gap_left(edit rng: random.Rng, factors: [Int]) -> Plan {

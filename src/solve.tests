@@ -310,3 +310,50 @@ test "like additions find the last gaps in a minute, and one more is a conflict"
   plan = with_additions(pinned, count + 1, network, 60_000_000, 500)
   expect conflict_in(plan)?.part == plan
 }
+
+// Expects a table, or else just the lines and the deadline that are needed. Returns whether a
+// deadline was.
+fn expect_sure_answer(plan: Plan) -> Bool {
+  found = conflict_in(plan) else return false
+  part = found.part
+  for gone in part.all_jobs() {
+    expect has_checked_table(part.only(part.all_jobs().filter(job => job != gone)))
+  }
+
+  :deadlines([need]) = found.reason else return false
+  expect need.is_enough and has_checked_table(model.with_deadline(part, 0, need.deadline))
+  true
+}
+
+test "a chain that's added to a pinned machine gets a sure answer, however slow it is" {
+  var rng = random.new(each(150..154)), late = 0
+  for _ in 0..3 {
+    pinned = samples.pinned_machine(edit rng)
+    for period in [2000, 100_000, 1_000_000, 60_000_000] {
+      if expect_sure_answer(samples.with_new_chain(edit rng, pinned, period)) { late += 1 }
+    }
+  }
+
+  expect late > 0
+}
+
+test "slow jobs are named if they take the gaps that a slow chain could use" {
+  var rng = random.new(each(0..2))
+  gaps = samples.one_gap_left(edit rng, [4, 5, 5])
+  added = parse("""
+    controller a
+    task sense on a every 60s takes 10us
+    message out every 60s takes 500us
+    task steer on a every 60s takes 10us
+    message back every 60s takes 500us
+    task drive on a every 60s takes 10us
+    chain loop within 50ms: sense -> out -> steer -> back -> drive
+    """)
+
+  // Each gap holds one of the two messages, and the next is 100 ms away.
+  plan = Plan { ..added, jobs: added.jobs + gaps.jobs }
+  found = conflict_in(plan) else panic("there's no table")
+  expect found.reason is :deadlines([need]) and need.is_enough
+  expect found.part.jobs.any(job => job.period == 100_000)
+  expect expect_sure_answer(plan)
+}
