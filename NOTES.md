@@ -57,8 +57,9 @@
   sends each message. That includes a message with two senders, and having no jobs. An error calls
   `-` standard input.
 - With `--keep`, the fewest moves come after deadlines and before room.
-- The search for fewer moves gets half as much effort again as the search for a table. It also runs
-  if that search gave up, so `--keep` may find a table where there's exit code 3 without it.
+- The search for fewer moves gets half as much effort again as the search for a table. If that runs
+  out while three moves may be enough, it also gets what the search for a table left over. It runs
+  even if that search gave up, so `--keep` may find a table where there's exit code 3 without it.
 - With `--runs`, a place whose last run crosses the end of the cycle has no row at 0. Its rows begin
   where that run ends.
 - With `--keep` and `--runs`, the changes aren't listed. If fewer moves may be enough, that's said

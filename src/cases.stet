@@ -6,6 +6,7 @@ import ./budget { Budget }
 import ./multiples { strides_to }
 import ./plan { Chain, Job, Plan }
 import ./push { Placement, Push, Route }
+import ./sliding { Group, Sliding }
 import ./timetable { has_no_table, is_table, meets_deadline }
 import ./timing { Length, Slot }
 
@@ -24,12 +25,15 @@ type Choice {
 
 pub type Cases {
   pub readonly plan: Plan,
+  pub readonly sliding: Sliding,
   pub readonly latest: List<Int>,  // No later offsets need to be tried.
+  unslid: ProofOnly<List<Int>>,
   routes: List<Route>,
   choices: List<Choice> = [],
   blamed: Set<Rule> = Set(),  // The rules of the choices that ran out of options.
 }
-  claim are_late_enough(@latest, @plan.jobs)
+  claim are_late_enough(@unslid, @plan.jobs)
+  claim are_slid(@latest, @unslid, @sliding, @plan.jobs)
   claim @routes.size == @plan.chains.size
     and every index, route in @routes { route.stands_for(@plan.jobs, @plan.chains[index]) }
 
@@ -43,12 +47,24 @@ pub type Cases {
     }
   }
 
-pub fn Cases.new(plan: Plan) -> Cases {
+// With a `window`, the cases may only be split on rules that sliding by it keeps.
+pub fn Cases.new(plan: Plan, window: Length? = none) -> Cases {
+  sliding = Sliding(plan, window)
+  unslid = latest_offsets(plan.jobs)
   Cases {
     plan,
-    latest: latest_offsets(plan.jobs),
+    sliding,
+    latest: List.filled_by(
+      unslid.size,
+      job => latest_of(job, plan.jobs[job], sliding.groups[job], unslid[job]),
+    ),
+    unslid: proof_only(unslid),
     routes: plan.chains.map(chain => Route(plan, chain)),
   }
+}
+
+fn latest_of(index: Size, job: Job, group: Group?, unslid: Int) -> Int {
+  if group is some(sliding) { sliding.latest(index, job.period) } else { unslid }
 }
 
 // Shifting a whole table by the cycle of the earlier jobs leaves those where they are, and can
@@ -89,8 +105,11 @@ pub fn Cases.split_overlap(edit self, job: Size, other: Size, lead: Int) {
 
 // Returns false if the chain isn't late. Only the first few jobs need to have offsets.
 pub fn Cases.split_if_late(edit self, chain: Size, offsets: [Int], edit budget: Budget) -> Bool {
-  pushes =
-    @routes[chain].pushes(job => if job < offsets.size { offsets[job] } else { none }, edit budget)
+  pushes = @routes[chain].pushes(
+    job => if job < offsets.size { offsets[job] } else { none },
+    edit budget,
+    skips_ahead: true,
+  )
   if pushes.is_empty() { return false }
 
   @choices.push(Choice { rule: :in_time(chain), options: pushes.sorted_by(push => push.by) })
@@ -203,6 +222,8 @@ fn Cases.culprits(self) -> Plan {
 
   var jobs = Set<Size>(), chains = List<Chain>()
   for rule in @blamed {
+    if not survives(rule, @sliding, @plan) { panic("the search used a rule that sliding breaks") }
+
     match rule {
       :apart(first, second) => {
         if first == second or @plan.jobs[first].resource != @plan.jobs[second].resource {
@@ -227,4 +248,20 @@ fn Cases.culprits(self) -> Plan {
   }
 
   part
+}
+
+// Whether offsets that keep the rule still do when the groups slide.
+fn survives(rule: Rule, sliding: Sliding, plan: Plan) -> Bool {
+  claim if result { stays_kept(rule, sliding, plan) }
+
+  match rule {
+    :apart(first, second) =>
+      sliding.keeps_distance(first, second, plan.jobs[first].period.gcd(plan.jobs[second].period))
+    :in_time(chain) => {
+      steps = plan.chains[chain].steps
+      steps.any(
+        lead => steps.all(step => sliding.keeps_distance(step, lead, plan.jobs[step].period))
+      )
+    }
+  }
 }

@@ -10,6 +10,7 @@ import ./plan { Plan }
 import ./search
 import ./timetable { has_no_table, is_table }
 import ./timing { Offset, Slot }
+import ./windows
 
 // Setting a search up copies the plan a few times, which takes as long as this many comparisons.
 const steps_per_job = 200
@@ -228,6 +229,9 @@ fn decide(held: Plan, homes: [Offset?], edit budget: Budget) -> Finding {
   // blaming those first keeps a clash small.
   order = held.all_jobs()
     .sorted_by(job => (homes[job] is not none, held.jobs[job].period, -held.jobs[job].duration))
+  in_window = budget.lend(budget.left / 2, (edit share) => windows.search(held, order, edit share))
+  if in_window is not :unknown { return in_window }
+
   steps = quick_steps + held.jobs.size * held.jobs.size
   finding = budget.lend(steps, (edit share) => exhaustive.search(held, order, edit share))
   if finding is not :unknown { return finding }

@@ -8,7 +8,7 @@ import ./cases { Bound, Cases }
 import ./plan { Plan }
 import ./push { to_clear }
 import ./timetable { has_no_table }
-import ./timing { Offset }
+import ./timing { Length, Offset }
 
 // A choice allocates several lists, so it takes about as long as this many comparisons.
 const steps_per_choice = 60
@@ -19,7 +19,9 @@ pub type Finding =
   | unknown
 
 // Jobs that come early in `order` are settled first, so put the likeliest conflict there.
-pub fn search(plan: Plan, order: [Size], edit budget: Budget) -> Finding {
+//
+// With a `window`, slower jobs slide. Offsets that fit may then overlap other slow jobs.
+pub fn search(plan: Plan, order: [Size], edit budget: Budget, window: Length? = none) -> Finding {
   require order.size == plan.jobs.size
   claim if result is :impossible(part) { has_no_table(part) }
 
@@ -28,7 +30,7 @@ pub fn search(plan: Plan, order: [Size], edit budget: Budget) -> Finding {
   }
 
   fixed_first = order.sorted_by(job => plan.jobs[job].fixed is none)
-  var state = Search(plan.only(fixed_first))
+  var state = Search(plan.only(fixed_first), window)
   while not budget.is_spent() {
     if not state.split(edit budget) {
       var offsets = List.filled(order.size, Offset(0))
@@ -62,9 +64,9 @@ type Search {
   changes: List<Change> = [],
 }
 
-fn Search.new(plan: Plan) -> Search {
+fn Search.new(plan: Plan, window: Length?) -> Search {
   Search {
-    cases: Cases(plan),
+    cases: Cases(plan, window),
     chains_of: plan.chains_by_job(),
     offsets: plan.jobs.map(job => Int(job.fixed else 0)),
     causes: List.filled(plan.jobs.size, none),
@@ -99,7 +101,10 @@ fn Search.first_overlap(self, newest: Size) -> Size? {
 
     beat = job.period.gcd(other.period)
     lead = @offsets[newest] - @offsets[earlier]
-    if to_clear(lead, job.duration, other.duration, beat) > 0 { return earlier }
+    if to_clear(lead, job.duration, other.duration, beat) > 0
+        and @cases.sliding.keeps_distance(earlier, newest, beat) {
+      return earlier
+    }
   }
 
   none

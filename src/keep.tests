@@ -42,10 +42,10 @@ test "many separate clashes are settled without trying their combinations" {
 }
 
 // Expects the fewest moves unless over three are needed, and returns how many are needed at least.
-fn expect_fewest(plan: Plan, running: [Offset]) -> Int {
+fn expect_fewest(plan: Plan, running: [Offset], known: List<Offset>? = none) -> Int {
   homes = plan.all_jobs().map(job => running.get(job))
   var budget = Budget { left: 50_000_000 }  // A twentieth of what the default effort gives.
-  best = best_table(plan, homes, none, edit budget) else panic("these changes have tables")
+  best = best_table(plan, homes, known, edit budget) else panic("these changes have tables")
   expect timetable.check(plan, best.offsets).plan == plan
   expect best.fewest == moves.moved(homes, best.offsets).size or best.fewest > 3
   best.fewest
@@ -79,11 +79,25 @@ test "slow jobs don't cost a new chain the fewest moves, if three are enough" {
     for period in [2000, 1_000_000, 60_000_000] {
       plan = samples.with_new_chain(edit rng, machine, period)
       var plenty = Budget { left: 10_000_000 }
-      if search.decide(plan, edit plenty) is not :fits(_) { continue }
-
-      if expect_fewest(plan, pinned.jobs.filter_map(job => job.fixed)) > 0 { with_moves += 1 }
+      :fits(known) = search.decide(plan, edit plenty) else continue
+      if expect_fewest(plan, pinned.jobs.filter_map(job => job.fixed), known) > 0 {
+        with_moves += 1
+      }
     }
   }
 
   expect with_moves > 0
+}
+
+test "the reserve is only drawn on while three moves may be enough" {
+  // Each pair of messages has one home, and the first few are fixed away from theirs.
+  (forced, fewest) = each((0, 3), (3, 6), (4, 4))
+  var plan = samples.messages(List.filled(forced + 6, (1000, 10)))
+  known: List<Offset> = List.filled_by(plan.jobs.size, job => Offset(500 + 10 * job))
+  homes: List<Offset?> =
+    List.filled_by(plan.jobs.size, job => some(Offset(max(job - forced, 0) / 2 * 30)))
+  for job in 0..forced { plan.jobs[job].fixed = known[job] }
+
+  var budget = Budget { left: 1 }
+  expect best_table(plan, homes, known, edit budget, reserve: 10_000_000)?.fewest == fewest
 }

@@ -9,6 +9,9 @@ import ./plan { Chain, Job, Plan }
 import ./timetable { meets_deadline }
 import ./timing { Length, Slot, never_overlap }
 
+// A search soon gets past fewer late readings than this.
+const long_row = 100
+
 // `job`'s offset has to be at least `past`'s plus `gap`, which is `by` more than it is now.
 pub data Push { job: Size, past: Size, gap: Int, by: Int }
 
@@ -19,13 +22,13 @@ pub spec fn Placement.of(self, job: Int) -> Int { @offsets.get(job) else 0 }
 
 pub spec fn Placement.takes(self, push: Push) -> Bool { @of(push.job) >= @of(push.past) + push.gap }
 
-// It's what these slots become if all of them start `shift` later.
-pub spec fn Placement.is_shifted(self, jobs: [Job], slots: [Slot], shift: Int) -> Bool {
-  slots.size == jobs.size and every index, job in jobs {
-    slots[index].period == job.period
-      and slots[index].duration == job.duration
-      and (@of(index) - slots[index].offset - shift) % job.period == 0
-  }
+// It has this job where its slot would be if that started `shift` later.
+pub spec fn Placement.shifts(self, index: Int, jobs: [Job], slots: [Slot], shift: Int) -> Bool {
+  job = jobs.get(index) else return false
+  slot = slots.get(index) else return false
+  slot.period == job.period
+    and slot.duration == job.duration
+    and (@of(index) - slot.offset - shift) % job.period == 0
 }
 
 pub spec fn Placement.keeps_apart(self, jobs: [Job], first: Size, second: Size) -> Bool {
@@ -111,7 +114,15 @@ pub spec fn Placement.meets(self, route: Route) -> Bool {
 
 // Returns the ways out for the first late reading, or an empty list if none is late. A step that
 // has no offset yet is taken to cause no wait, and nothing is late until the sensor has one.
-pub fn Route.pushes(self, offset_of: fn(Size) -> Int?, edit budget: Budget) -> List<Push> {
+//
+// A slow step may miss thousands of readings in a row, and would be pushed past them one at a time.
+// With `skips_ahead`, the ways out are for the last of a long row.
+pub fn Route.pushes(
+  self,
+  offset_of: fn(Size) -> Int?,
+  edit budget: Budget,
+  skips_ahead: Bool = false,
+) -> List<Push> {
   claim result.is_empty() or every placement: Placement {
     if placement.meets(self) {
       any push in result { placement.takes(push) }
@@ -126,7 +137,13 @@ pub fn Route.pushes(self, offset_of: fn(Size) -> Int?, edit budget: Budget) -> L
     budget.spend(@legs.size)
     start = first_start + reading * sensor.period
     latest = @latest_start(start + @deadline, offset_of)
-    if latest < start { return @ways_out(reading, first_start, offset_of) }
+    if latest < start {
+      pushes = @ways_out(reading, first_start, offset_of)
+      also_late = (pushes[pushes.size - 1].by - 1) / sensor.period
+      if not skips_ahead or also_late < long_row { return pushes }
+
+      return @ways_out(min(reading + also_late, readings - 1), first_start, offset_of)
+    }
 
     // The readings until then arrive by this one's deadline, and so by their own.
     reading += (latest - start) / sensor.period + 1
@@ -160,7 +177,7 @@ fn Route.latest_start(self, due: Int, offset_of: fn(Size) -> Int?) -> Int {
   time - @legs[0].duration
 }
 
-// Either some step catches the reading a run sooner, or the sensor reads later.
+// Either some step catches the reading a run sooner, or last, the sensor reads later.
 fn Route.ways_out(self, reading: Int, first_start: Int, offset_of: fn(Size) -> Int?) -> List<Push> {
   claim every placement: Placement {
     if route_delay(@legs, placement, reading) <= @deadline {

@@ -9,6 +9,7 @@ import ./queue { Queue }
 import ./repair { Repair }
 import ./timetable { has_no_table }
 import ./timing { Offset }
+import ./windows
 
 pub type Verdict =
   | fits(List<Offset>)
@@ -25,8 +26,8 @@ pub fn decide(plan: Plan, edit budget: Budget) -> Verdict {
 }
 
 // The searches take turns that grow longer. The quick one shows where the trouble is, and the
-// exhaustive one starts there. Both are slow with queues and with like additions, so those get
-// turns of their own.
+// exhaustive one starts there. Both take long over like additions, slow jobs among fast ones and
+// queues, so those get turns of their own.
 fn alternate(plan: Plan, queues: [Queue], edit budget: Budget) -> Verdict {
   claim if result is :impossible(part) { has_no_table(part) }
 
@@ -45,6 +46,12 @@ fn alternate(plan: Plan, queues: [Queue], edit budget: Budget) -> Verdict {
     }
 
     match budget.lend(turn / 4, (edit part) => additions.fill_gaps(plan, edit part)) {
+      :fits(offsets) => return :fits(offsets)
+      :impossible(part) => return :impossible(part)
+      :unknown => {}
+    }
+
+    match budget.lend(turn, (edit part) => windows.search(plan, order, edit part)) {
       :fits(offsets) => return :fits(offsets)
       :impossible(part) => return :impossible(part)
       :unknown => {}

@@ -67,8 +67,10 @@ pub fn solve(plan: Plan, effort: Effort, running: Plan? = none) -> Answer uses n
   verdict = search.decide(plan, edit budget)
   if running is some(old_plan) and verdict is not :impossible(_) {
     known = if verdict is :fits(offsets) { offsets } else { none }
-    budget.left = effort * steps_per_effort / 2
-    if change_over(old_plan, plan, known, edit budget, polish) is some(answer) { return answer }
+    reserve = replace(edit budget.left, effort * steps_per_effort / 2)
+    if change_over(old_plan, plan, known, edit budget, polish, reserve) is some(answer) {
+      return answer
+    }
   }
 
   match verdict {
@@ -86,11 +88,12 @@ fn change_over(
   known: List<Offset>?,
   edit budget: Budget,
   polish: Budget,
+  reserve: Int = 0,
 ) -> Answer? {
   claim if known is not none { result is some(:changed(_, _, _)) }
 
   homes = changes.homes(plan, running)
-  best = try keep.best_table(plan, homes, known, edit budget)
+  best = try keep.best_table(plan, homes, known, edit budget, reserve)
   held = moves.held_at_home(plan, homes, job => homes[job] == best.offsets[job])
   var table = with_room(plan, held, best.offsets, polish)
 

@@ -147,32 +147,90 @@ spec fn offset_after(job: Job, slot: Slot, shift: Int) -> Int {
   if job.fixed is some(fixed) { fixed } else { (slot.offset + shift).floor_mod(job.period) }
 }
 
-spec fn shifted(jobs: [Job], slots: [Slot], shift: Int) -> Placement {
+// Each group slides on from `shift`, until its leader is as early as it can be.
+spec fn slid(job: Int, sliding: Sliding, slots: [Slot], shift: Int) -> Int {
+  some(some(group)) = sliding.groups.get(job) else return shift
+  leader = slots.get(group.leader) else return shift
+  shift_to_front(leader, group.stride, shift)
+}
+
+spec fn shifted(jobs: [Job], sliding: Sliding, slots: [Slot], shift: Int) -> Placement {
   Placement {
     offsets: range_list(0, min(jobs.size, slots.size))
-      .map(index => offset_after(jobs[index], slots[index], shift)),
+      .map(index => offset_after(jobs[index], slots[index], slid(index, sliding, slots, shift))),
   }
 }
 
-proof fn shift_brings_into_range(jobs: [Job], latest: [Int], cycles: [Length], slots: [Slot]) {
-  require are_latest(latest, cycles, jobs), are_slots_for(slots, jobs)
+spec fn are_slid(latest: [Int], unslid: [Int], sliding: Sliding, jobs: [Job]) -> Bool {
+  opaque
+  sliding.suits(jobs)
+    and latest.size == jobs.size
+    and unslid.size == jobs.size
+    and every index, job in jobs {
+      latest[index] == latest_of(index, job, sliding.groups[index], unslid[index])
+    }
+}
 
+proof fn shift_brings_into_range(cases: Cases, cycles: [Length], slots: [Slot]) {
+  require are_latest(cases.unslid, cycles, cases.plan.jobs), are_slots_for(slots, cases.plan.jobs)
+
+  spec jobs = cases.plan.jobs
   spec shift = shift_for(jobs, cycles, slots, jobs.size)
-  claim is_in_range(shifted(jobs, slots, shift), jobs, latest)
-  claim shifted(jobs, slots, shift).is_shifted(jobs, slots, shift)
+  spec moved = shifted(jobs, cases.sliding, slots, shift)
+  claim is_in_range(moved, jobs, cases.latest)
+  claim every job in 0..jobs.size {
+    moved.shifts(job, jobs, slots, slid(job, cases.sliding, slots, shift))
+  }
 
   prove every index, job in jobs {
-    (job.fixed else 0) <= offset_after(job, slots[index], shift) <= latest[index]
+    (job.fixed else 0) <= offset_after(job, slots[index], shift) <= cases.unslid[index]
       and (offset_after(job, slots[index], shift) - slots[index].offset - shift) % job.period == 0
   } by {
-    later_shifts_move_nothing(jobs, latest, cycles, slots, index, jobs.size)
+    later_shifts_move_nothing(jobs, cases.unslid, cycles, slots, index, jobs.size)
     if job.fixed is none {
       prove (slots[index].offset + shift).floor_mod(job.period)
         == (slots[index].offset + shift_for(jobs, cycles, slots, index + 1)).floor_mod(job.period)
     } else {
-      fixed_jobs_need_no_shift(jobs, latest, cycles, slots, index)
+      fixed_jobs_need_no_shift(jobs, cases.unslid, cycles, slots, index)
     }
   }
+}
+
+spec fn stays_kept(rule: Rule, sliding: Sliding, plan: Plan) -> Bool {
+  opaque
+  match rule {
+    :apart(first, second) => first < plan.jobs.size
+      and second < plan.jobs.size
+      and stays_in_step(
+        first,
+        second,
+        plan.jobs[first].period.gcd(plan.jobs[second].period),
+        sliding,
+      )
+    :in_time(chain) => chain < plan.chains.size and any lead in plan.chains[chain].steps {
+      every step in plan.chains[chain].steps {
+        step < plan.jobs.size and stays_in_step(step, lead, plan.jobs[step].period, sliding)
+      }
+    }
+  }
+}
+
+spec fn stays_in_step(first: Size, second: Size, unit: Length, sliding: Sliding) -> Bool {
+  first < sliding.groups.size
+    and second < sliding.groups.size
+    and sliding.keeps_distance(first, second, unit)
+}
+
+proof fn slid_in_step(
+  first: Size,
+  second: Size,
+  unit: Length,
+  sliding: Sliding,
+  slots: [Slot],
+  shift: Int,
+) {
+  require stays_in_step(first, second, unit, sliding)
+  claim (slid(first, sliding, slots, shift) - slid(second, sliding, slots, shift)) % unit == 0
 }
 
 // A plan of these jobs and chains has this rule.
@@ -220,6 +278,7 @@ proof fn table_gives_candidate(
   slots: [Slot],
 ) {
   require every rule in cases.blamed { is_covered(rule, cases.plan, jobs, chains) }
+  require every rule in cases.blamed { stays_kept(rule, cases.sliding, cases.plan) }
   require part.has_all_of(Plan { ..cases.plan, chains }, jobs.keys()), is_table(part, slots)
   claim any placement: Placement {
     is_candidate(placement, cases.plan.jobs, cases.latest, cases.routes, cases.blamed)
@@ -244,7 +303,7 @@ proof fn table_gives_candidate(
   }
 
   prove every cycles: List<Length> {
-    if are_latest(cases.latest, cycles, cases.plan.jobs) {
+    if are_latest(cases.unslid, cycles, cases.plan.jobs) {
       any placement: Placement {
         is_candidate(placement, cases.plan.jobs, cases.latest, cases.routes, cases.blamed)
       }
@@ -264,28 +323,69 @@ spec fn slots_keep(slots: [Slot], rule: Rule, plan: Plan) -> Bool {
 }
 
 proof fn shifted_is_candidate(cases: Cases, cycles: [Length], slots: [Slot]) {
-  require are_latest(cases.latest, cycles, cases.plan.jobs), are_slots_for(slots, cases.plan.jobs)
-  require every rule in cases.blamed { slots_keep(slots, rule, cases.plan) }
+  require are_latest(cases.unslid, cycles, cases.plan.jobs), are_slots_for(slots, cases.plan.jobs)
+  require every rule in cases.blamed {
+    slots_keep(slots, rule, cases.plan) and stays_kept(rule, cases.sliding, cases.plan)
+  }
+
   claim any placement: Placement {
     is_candidate(placement, cases.plan.jobs, cases.latest, cases.routes, cases.blamed)
   }
 
   spec jobs = cases.plan.jobs
   spec shift = shift_for(jobs, cycles, slots, jobs.size)
-  spec moved = shifted(jobs, slots, shift)
-  shift_brings_into_range(jobs, cases.latest, cycles, slots)
+  spec moved = shifted(jobs, cases.sliding, slots, shift)
+  shift_brings_into_range(cases, cycles, slots)
   prove every rule in cases.blamed { keeps(moved, rule, jobs, cases.routes) } by {
-    match rule {
-      :apart(first, second) =>
-        push.shifted_slots_stay_apart(moved, jobs, slots, shift, first, second)
-      :in_time(chain) => push.shifted_slots_meet_route(
+    shifted_keeps(rule, moved, cases, slots, shift)
+  }
+}
+
+proof fn shifted_keeps(rule: Rule, moved: Placement, cases: Cases, slots: [Slot], shift: Int) {
+  spec jobs = cases.plan.jobs
+  spec sliding = cases.sliding
+
+  require slots_keep(slots, rule, cases.plan), stays_kept(rule, sliding, cases.plan)
+  require every job in 0..jobs.size {
+    moved.shifts(job, jobs, slots, slid(job, sliding, slots, shift))
+  }
+
+  claim keeps(moved, rule, jobs, cases.routes)
+
+  match rule {
+    :apart(first, second) => {
+      slid_in_step(
+        first,
+        second,
+        jobs[first].period.gcd(jobs[second].period),
+        sliding,
+        slots,
+        shift,
+      )
+      push.shifted_slots_stay_apart(
         moved,
         jobs,
         slots,
-        shift,
-        cases.plan.chains[chain],
-        cases.routes[chain],
+        first,
+        slid(first, sliding, slots, shift),
+        second,
+        slid(second, sliding, slots, shift),
       )
+    }
+    :in_time(index) => {
+      spec chain = cases.plan.chains[index]
+      prove every lead in chain.steps {
+        if every step in chain.steps { stays_in_step(step, lead, jobs[step].period, sliding) } {
+          moved.meets(cases.routes[index])
+        }
+      } by {
+        spec own = slid(lead, sliding, slots, shift)
+        prove every step in chain.steps { moved.shifts(step, jobs, slots, own) } by {
+          slid_in_step(step, lead, jobs[step].period, sliding, slots, shift)
+        }
+
+        push.shifted_slots_meet_route(moved, jobs, slots, own, chain, cases.routes[index])
+      }
     }
   }
 }

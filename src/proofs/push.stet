@@ -32,11 +32,14 @@ pub proof fn shifted_slots_stay_apart(
   placement: Placement,
   jobs: [Job],
   slots: [Slot],
-  shift: Int,
   first: Size,
+  first_shift: Int,
   second: Size,
+  second_shift: Int,
 ) {
-  require placement.is_shifted(jobs, slots, shift), first < jobs.size, second < jobs.size
+  require placement.shifts(first, jobs, slots, first_shift)
+  require placement.shifts(second, jobs, slots, second_shift)
+  require (first_shift - second_shift) % jobs[first].period.gcd(jobs[second].period) == 0
   require never_overlap(slots[first], slots[second])
   claim placement.keeps_apart(jobs, first, second)
 
@@ -224,8 +227,8 @@ pub proof fn shifted_slots_meet_route(
   chain: Chain,
   route: Route,
 ) {
-  require placement.is_shifted(jobs, slots, shift), route.stands_for(jobs, chain)
-  require meets_deadline(chain, slots)
+  require every step in chain.steps { placement.shifts(step, jobs, slots, shift) }
+  require route.stands_for(jobs, chain), meets_deadline(chain, slots)
   claim placement.meets(route)
 
   spec steps = chain.steps.map(step => slots[step])

@@ -1,0 +1,103 @@
+// A search for a few jobs among fixed ones, when some are far slower than others.
+//
+// The exhaustive search would try a slow job in every one of thousands of fast cycles. Here it's
+// tried in just one window, which grows only if slower jobs turn out to be in the way.
+import ./budget { Budget }
+import ./exhaustive { Finding }
+import ./plan { Chain, Plan }
+import ./sliding { is_slow }
+import ./timetable { has_no_table }
+import ./timing { Length }
+
+// With more jobs to place, it isn't the slow ones that make a search long.
+const most_unfixed = 16
+
+// A search soon goes through this many of the shortest period.
+const short_cycle = 32
+
+// For any other kind of plan, the result is unknown. `order` is as for the exhaustive search.
+pub fn search(plan: Plan, order: [Size], edit budget: Budget) -> Finding {
+  claim if result is :impossible(part) { has_no_table(part) }
+
+  unfixed = plan.jobs.filter(job => job.fixed is none)
+  if unfixed.size > most_unfixed or unfixed.size == plan.jobs.size { return :unknown }
+
+  lengths = windows(plan)
+  if not unfixed.any(job => is_slow(job, lengths[0])) { return :unknown }
+
+  search_in(lengths, plan, order, edit budget)
+}
+
+// Nothing is slow in the last of these windows, so it has an answer if the budget lasts.
+fn search_in(lengths: [Length], plan: Plan, order: [Size], edit budget: Budget) -> Finding {
+  claim if result is :impossible(part) { has_no_table(part) }
+
+  linked = in_linked_order(plan, order, lengths[0])
+  for window in lengths {
+    var trial = plan
+    trial.chains.retain(chain => not is_loose(chain, plan, window))
+    offsets = match exhaustive.search(trial, linked, edit budget, window) {
+      :fits(offsets) => offsets
+      :impossible(part) => return :impossible(part)
+      :unknown => return :unknown
+    }
+
+    // With the fast jobs where they are, the slow ones usually fit in one of the next few windows.
+    trial.chains = plan.chains
+    for index, job in plan.jobs {
+      if not is_slow(job, window) { trial.jobs[index].fixed = offsets[index] }
+    }
+
+    finding = budget.lend(
+      budget.left / (2 * lengths.size),
+      (edit share) => exhaustive.search(trial, linked, edit share),
+    )
+    if finding is :fits(_) { return finding }
+  }
+
+  :unknown
+}
+
+// The times after which more and more of the jobs repeat, from the longest that's still short.
+fn windows(plan: Plan) -> List<Length> {
+  periods = Set.of(plan.jobs.map(job => job.period)).keys().sorted()
+  var found = List<Length>(), cycle: Length = 1
+  for period in periods {
+    cycle = timing.common_cycle(cycle, period) else panic("it divides the plan's cycle")
+    if cycle / periods[0] <= short_cycle { found.clear() }
+    if found.last() != cycle { found.push(cycle) }
+  }
+
+  found
+}
+
+// Its slow steps could be many windows apart. Without it, each is tried in just one.
+fn is_loose(chain: Chain, plan: Plan, window: Length) -> Bool {
+  chain.steps.count(step => is_slow(plan.jobs[step], window)) > 1
+    and slack(chain, plan) / chain.steps.size >= window
+}
+
+// Roughly how much longer the deadline is than the chain's least delay.
+fn slack(chain: Chain, plan: Plan) -> Int {
+  steps = chain.steps.map(step => plan.jobs[step])
+  slowest = steps.map(step => step.period).max() else panic("a chain has steps")
+  chain.deadline - (slowest - steps[0].period) - steps.sum(step => step.duration)
+}
+
+// A deadline only limits where a slow step is tried once the chain's sensor and one of its slow
+// steps have offsets. So a chain's steps follow as soon as one of its slow steps has come.
+fn in_linked_order(plan: Plan, order: [Size], window: Length) -> List<Size> {
+  var jobs = Set.of(order.filter(job => plan.jobs[job].fixed is not none))
+  open = plan.chains
+    .filter(chain => chain.steps.any(step => not jobs.has(step)))
+    .sorted_by(chain => slack(chain, plan))
+  while order.first_where(job => not jobs.has(job)) is some(next) {
+    linked = open.first_where(
+      chain => chain.steps.any(step => not jobs.has(step))
+        and chain.steps.any(step => jobs.has(step) and is_slow(plan.jobs[step], window))
+    )
+    if linked is some(chain) { jobs.extend(chain.steps) } else { jobs.add(next) }
+  }
+
+  jobs.keys()
+}

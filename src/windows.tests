@@ -1,0 +1,89 @@
+import random
+import ./model
+import ./parse { parse }
+import ./samples
+import ./timetable
+import ./timing { Offset }
+
+test "agrees with trying every table, however short the first window is" {
+  var rng = random.new(each(170..175)), tables = 0, conflicts = 0
+  for _ in 0..300 {
+    var plan = samples.tiny_plan(edit rng)
+    if rng.below(2) == 0 { plan.jobs[0].fixed = Offset(rng.below(plan.jobs[0].period)) }
+    var order = plan.all_jobs(), budget = Budget { left: 10_000_000 }
+    rng.shuffle(edit order)
+    lengths: List<Length> = [rng.between(1, 6), plan.cycle()]
+    match search_in(lengths, plan, order, edit budget) {
+      :fits(offsets) => {
+        expect model.is_table(plan, plan.all_jobs().map(job => plan.jobs[job].slot(offsets[job])))
+        tables += 1
+      }
+      :impossible(part) => {
+        expect not model.has_table(plan) and not model.has_table(part)
+        conflicts += 1
+      }
+      :unknown => expect false
+    }
+  }
+
+  expect tables > 80 and conflicts > 80
+}
+
+fn search_briefly(text: Str) -> Finding {
+  plan = parse(text)
+  var budget = Budget { left: 100_000 }
+  finding = search(plan, plan.all_jobs(), edit budget)
+  if finding is :fits(offsets) { expect timetable.check(plan, offsets).plan == plan }
+  finding
+}
+
+const machine = """
+  controller a
+  task fast on a every 1ms takes 500us at 0us
+  message beat every 1ms takes 500us at 0us
+  task sense on a every 60s takes 300us
+  message value every 60s takes 300us
+
+  """
+
+test "a late chain is ruled out without trying it in every millisecond of a minute" {
+  expect search_briefly(
+    machine + """
+      task drive on a every 60s takes 100us
+      task log on a every 60s takes 100us at 500us
+      chain c within 900us: sense -> value -> drive
+      """
+  ) is :impossible(part) and part.jobs.all(job => job.name != "log")
+}
+
+test "so is one whose last step is tied to a fixed one by another chain" {
+  expect search_briefly(
+    machine + """
+      task drive on a every 60s takes 100us
+      task log on a every 60s takes 100us at 50000900us
+      chain c within 900us: sense -> value -> drive
+      chain logging within 2ms: drive -> log
+      """
+  ) is :impossible(_)
+}
+
+test "a chain slides on if a slow job has its place in the first window" {
+  expect search_briefly(
+    machine + """
+      task drive on a every 60s takes 100us
+      task log on a every 60s takes 500us at 500us
+      chain c within 2ms: sense -> value -> drive
+      """
+  ) is :fits(_)
+}
+
+test "a slow step isn't pushed past a fast sensor's readings one at a time" {
+  expect search_briefly("""
+    controller a
+    task sense on a every 1ms takes 100us at 0us
+    message value every 60s takes 100us
+    task log on a every 60s takes 100us at 50000200us
+    chain c within 60s: sense -> value -> log
+    """)
+    is :fits(_)
+}
