@@ -1275,3 +1275,42 @@ test "one move for a slow chain is known to be the fewest" with scenarios {
     expect not result.stdout.contains("Fewer moves")
   })
 }
+
+test "a spare row fills its gap, in the table and in the pinned plan" with scenarios {
+  plan = """
+    controller a
+    task t0 on a every 2ms takes 200us at 600us
+    task t1 on a every 10ms takes 50us at 1750us
+    task t2 on a every 1ms takes 50us at 950us
+    """
+  with_tool(() => {
+    expect run_command("-", input: plan).stdout.contains("7600       350   10000  (spare)")
+    expect run_command("- --pin", input: plan).stdout.contains("10000us takes 350us at 7600us")
+  })
+}
+
+test "a slower spare row fills what the faster one leaves" with scenarios {
+  plan = """
+    controller sealer
+    task move_jaw on sealer every 1ms takes 200us at 100us
+    task heat_jaws on sealer every 2ms takes 160us at 340us
+    task count_packs on sealer every 2ms takes 50us at 1330us
+
+    """
+  expect_answer(plan, CommandResult {
+    stdout: """
+      The cycle is 2000 us long. All times are in microseconds.
+
+      Controller sealer, 31% busy
+        offset  duration  period  name
+           100       200    1000  move_jaw
+           340       160    2000  heat_jaws
+           500       600    1000  (spare)
+          1330        50    2000  count_packs
+          1380       120    2000  (spare)
+
+      Network, unused
+
+      """,
+  })
+}
