@@ -20,6 +20,14 @@ pub fn collide(a: Slot, b: Slot) -> Bool {
   false
 }
 
+// Whether a microsecond more, at either end, would meet one of the others.
+pub fn fills_gap(slot: Slot, others: [Slot], cycle: Int) -> Bool {
+  starts = List.filled_by(cycle / slot.period, run => slot.offset + run * slot.period)
+  [-1, Int(slot.duration)].all(
+    lead => starts.any(start => others.any(other => is_running(other, start + lead)))
+  )
+}
+
 fn starts_at(slot: Slot, time: Int) -> Bool { (time - slot.offset) % slot.period == 0 }
 
 pub fn slowest_reading(steps: [Slot]) -> Int {

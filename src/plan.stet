@@ -30,6 +30,11 @@ pub fn Job.slot(self, offset: Offset) -> Slot {
   Slot { offset, period: @period, duration: @duration }
 }
 
+// A spare slot ends where it meets a task, a message or a faster spare slot. Slower ones give way.
+pub fn Job.hems_in(self, spare: Job) -> Bool {
+  @resource == spare.resource and (@kind != :spare or @period < spare.period)
+}
+
 pub fn Plan.all_jobs(self) -> List<Size> { List.filled_by(@jobs.size, job => Size(job)) }
 
 pub fn Plan.jobs_on(self, resource: Size) -> List<Size> {

@@ -26,6 +26,11 @@ fn read_rows(section: Str, plan: Plan, resource: Size, cycle: Int) -> List<Row> 
 
   expect rows.map(row => row.slot.offset).is_sorted()
 
+  for spare in rows.filter(row => row.name == "(spare)") {
+    others = rows.filter(row => row.name != "(spare)" or row.slot.period < spare.slot.period)
+    expect model.fills_gap(spare.slot, others.map(row => row.slot), cycle)
+  }
+
   var busy = 0, percent = 0
   for time in 0..cycle {
     busy += rows.count(row => row.name != "(spare)" and model.is_running(row.slot, time))
@@ -93,6 +98,15 @@ test "a printed table keeps every rule, and shows the true delays and margins" {
   }
 
   expect margins > 10
+}
+
+test "the spare rows of a real machine fill their gaps, with or without a running plan" {
+  var rng = random.new(each(180..184))
+  plan = samples.planted_plan(edit rng, controllers: 2, chains: 4)
+  running = samples.running_before(edit rng, plan)
+  for answer in [solve.solve(plan, 1), solve.solve(plan, 1, running)] {
+    expect read_table(describe(answer).cut_text("\nChanges: ").0, plan).size > plan.jobs.size
+  }
 }
 
 // The plan's lines, in a form that doesn't depend on their positions.

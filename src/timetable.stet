@@ -2,7 +2,7 @@
 // in a search can't reach the machine.
 import ./delay { delay_of }
 import ./plan { Chain, Job, Plan }
-import ./timing { Offset, Slot, end_of, never_overlap, start_of }
+import ./timing { Offset, Slot, end_of, never_overlap, runs_into, start_of }
 
 // There's a slot for each of the plan's jobs, and a delay for each of its chains.
 pub type Timetable {
@@ -26,6 +26,19 @@ pub type Timetable {
   claim every index, chain in @plan.chains {
     is_worst_delay(@delays[index], chain, @slots) and @delays[index] <= chain.deadline
   }
+
+  // A spare slot couldn't begin earlier or end later.
+  claim every index, job in @plan.jobs {
+    if job.kind == :spare { fills_its_gap(index, @plan.jobs, @slots) }
+  }
+
+pub spec fn fills_its_gap(spare: Int, jobs: [Job], slots: [Slot]) -> Bool {
+  opaque
+  if not (0 <= spare < jobs.size) or slots.size != jobs.size { return false }
+
+  (any other, job in jobs { job.hems_in(jobs[spare]) and runs_into(slots[other], slots[spare]) })
+    and any other, job in jobs { job.hems_in(jobs[spare]) and runs_into(slots[spare], slots[other]) }
+}
 
 pub spec fn suits(slot: Slot, job: Job) -> Bool {
   slot.period == job.period

@@ -29,6 +29,11 @@ pub spec fn never_overlap(a: Slot, b: Slot) -> Bool {
   }
 }
 
+// Some run of `a` ends just as one of `b` starts.
+pub spec fn runs_into(a: Slot, b: Slot) -> Bool {
+  any m: Int, n: Int { end_of(a, m) == start_of(b, n) }
+}
+
 // The distances between a start of `a` and a start of `b` all differ by multiples of the periods'
 // greatest common divisor, so one remainder stands for every pair of runs.
 pub fn are_apart(a: Slot, b: Slot) -> Bool {

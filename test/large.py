@@ -69,6 +69,17 @@ def check_resource(section, jobs, offsets):
             times = {time % CYCLE for time in range(start, start + duration)}
             assert busy.isdisjoint(times), f"overlap on {resource}: {row}"
             busy |= times
+    check_spares(rows)
+
+
+def check_spares(rows):
+    """A microsecond more, at either end, meets a task, a message or a faster spare row."""
+    slots = [(*map(int, row.split()[:3]), row.split()[3] == "(spare)") for row in rows]
+    for offset, duration, period, _ in filter(lambda slot: slot[3], slots):
+        others = [slot for slot in slots if not slot[3] or slot[2] < period]
+        for edge in [offset - 1, offset + duration]:
+            assert any((time - start) % every < takes for time in range(edge, edge + CYCLE, period)
+                       for start, takes, every, _ in others), f"the spare at {offset} is short"
 
 
 def slowest_reading(steps, jobs, offsets):
