@@ -6,7 +6,8 @@
 3. A chain passes only if its slowest reading meets the deadline, and that's the delay I'm shown.
 4. If I'm told that some tasks don't fit together, then no table for them exists, and none with
    a deadline shorter than the one that I'm told is needed.
-5. Room that I'm shown is really free, so a task that I add there moves nothing else.
+5. Room that I'm shown is really free, so a task that I add there moves nothing else, and it fills
+   its gap.
 6. The same plan always gives the same table, with the same effort and version of the program.
 7. No table that I'm given has two controllers sending one message.
 8. The list of changes is true and complete: whatever it doesn't name runs exactly where it did, and
@@ -24,6 +25,8 @@
 - Deadlines come before room. After them, each controller and the network get the longest spare slot
   that can be found at their shortest period, since a slot that comes often also suits slower work.
   That may use up a chain's margin. To keep a margin, write a shorter deadline.
+- A slower spare row that gives way to a faster one goes to the longest gap that's found, or is left
+  out if there's none.
 - After a set amount of work the program says that it doesn't know, with exit code 3. It never
   passes that off as a conflict.
 - The controllers' clocks are taken to be in step. The table adds no gap for drift or for switching

@@ -1,5 +1,6 @@
 // Leaves room for later additions, by fitting spare slots into a table like any other job.
 import ./budget { Budget }
+import ./gaps { Gaps }
 import ./plan { Job, Plan, spare_name }
 import ./repair { Repair }
 import ./timetable { Timetable, has_no_table, is_table, meets_deadline, suits }
@@ -32,7 +33,62 @@ pub fn make(plan: Plan, offsets: [Offset], edit budget: Budget) -> (List<Job>, L
   }
 
   (jobs, moved) = table.placed()
-  (jobs[plan.jobs.size..], moved)
+  filling_gaps(jobs, moved, plan.resources.size)
+}
+
+// A try may fail by chance, and later ones move the jobs around a slot. So once they're settled,
+// each spare slot grows to fill its gap. The faster ones come first in `jobs`, and may grow over
+// the slower ones, which then go elsewhere. The result is as for `make`.
+fn filling_gaps(jobs: [Job], offsets: [Offset], resources: Size) -> (List<Job>, List<Offset>) {
+  var taken = List.filled(resources, List<Slot>()), spares = List<Job>(), settled = List<Offset>()
+  for index, job in jobs {
+    var slot = job.slot(offsets[index])
+    edit others = taken[job.resource]
+    if job.kind == :spare {
+      slot = if others.all(other => timing.are_apart(other, slot)) {
+        widened(slot, others)
+      } else {
+        longest_gap(slot.period, others) else continue
+      }
+
+      spares.push(Job { ..job, duration: slot.duration })
+    }
+
+    others.push(slot)
+    settled.push(slot.offset)
+  }
+
+  (spares, settled)
+}
+
+// The whole gap that a free slot is in.
+fn widened(slot: Slot, others: [Slot]) -> Slot {
+  var before = Int(slot.period), after = Int(slot.period)
+  for other in others {
+    beat = slot.period.gcd(other.period)
+    before = min(before, (slot.offset - other.offset - other.duration).floor_mod(beat))
+    after = min(after, (other.offset - slot.offset - slot.duration).floor_mod(beat))
+  }
+
+  Slot {
+    ..slot,
+    offset: (slot.offset - before).floor_mod(slot.period),
+    duration: before + slot.duration + after,
+  }
+}
+
+// The longest that's found in a short look. That has a budget of its own, since the one for making
+// room may be spent.
+fn longest_gap(period: Length, others: [Slot]) -> Slot? {
+  var longest: Slot? = none, budget = Budget { left: steps_per_job + 200 * others.size }
+  loop {
+    budget.spend(10 * others.size)
+    var gaps = Gaps(others, period, (longest?.duration else 0) + 1)
+    start = gaps.next(longest?.offset else 0, edit budget) else return longest
+    if budget.is_spent() { return longest }
+
+    longest = widened(Slot { offset: start % period, period, duration: gaps.duration }, others)
+  }
 }
 
 // No slot with this period can be longer, however the jobs are arranged.

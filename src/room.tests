@@ -50,3 +50,19 @@ test "a table with its spare slots still keeps every rule" {
 
   expect spares_found > 30
 }
+
+test "a slower spare slot gives way to a faster one, and takes the longest gap that's left" {
+  (duration, left) = each((10, [(200, 30)]), (40, []))
+  var jobs = parse("""
+    message fast every 100us takes 20us
+    message a every 200us takes 40us
+    message b every 200us takes {duration}us
+    """).jobs
+  for period in [100, 200] {
+    jobs.push(Job { ..jobs[0], kind: :spare, period, duration: 5 })
+  }
+
+  (spares, offsets) = filling_gaps(jobs, [0, 20, 120, 70, 80], resources: 1)
+  expect spares.map(spare => (Int(spare.period), Int(spare.duration))) == [(100, 40)] + left
+  expect offsets[..4] == [0, 20, 120, 60]
+}

@@ -36,8 +36,12 @@ pub spec fn fills_its_gap(spare: Int, jobs: [Job], slots: [Slot]) -> Bool {
   opaque
   if not (0 <= spare < jobs.size) or slots.size != jobs.size { return false }
 
-  (any other, job in jobs { job.hems_in(jobs[spare]) and runs_into(slots[other], slots[spare]) })
-    and any other, job in jobs { job.hems_in(jobs[spare]) and runs_into(slots[spare], slots[other]) }
+  (any other, job in jobs {
+    job.hems_in(jobs[spare]) and runs_into(slots[other], slots[spare])
+  })
+    and any other, job in jobs {
+      job.hems_in(jobs[spare]) and runs_into(slots[spare], slots[other])
+    }
 }
 
 pub spec fn suits(slot: Slot, job: Job) -> Bool {
@@ -90,6 +94,7 @@ pub type Flaw =
   | misplaced(job: Int)
   | overlap(first: Int, second: Int)
   | late(chain: Int)
+  | short_spare(job: Int)
 
 pub fn check(plan: Plan, offsets: [Offset]) -> Timetable {
   claim if succeeds { result.plan == plan }
@@ -99,6 +104,7 @@ pub fn check(plan: Plan, offsets: [Offset]) -> Timetable {
   slots = List.filled_by(offsets.size, job => plan.jobs[job].slot(offsets[job]))
   check_slots(plan.jobs, slots)
   check_overlaps(plan.jobs, slots)
+  check_spares(plan.jobs, slots)
   Timetable { plan, slots, delays: checked_delays(plan, slots) }
 }
 
@@ -134,6 +140,41 @@ fn check_overlaps(jobs: [Job], slots: [Slot]) {
       if not timing.are_apart(slots[first], slots[second]) { fail Flaw.overlap(first, second) }
     }
   }
+}
+
+fn check_spares(jobs: [Job], slots: [Slot]) {
+  require slots.size == jobs.size
+  claim if succeeds {
+    every index, job in jobs { job.kind != :spare or fills_its_gap(index, jobs, slots) }
+  }
+
+  for index, spare in jobs {
+    if spare.kind == :spare and not is_hemmed_in(index, jobs, slots) {
+      fail Flaw.short_spare(index)
+    }
+  }
+}
+
+fn is_hemmed_in(spare: Size, jobs: [Job], slots: [Slot]) -> Bool {
+  require spare < jobs.size, slots.size == jobs.size
+  claim if result { fills_its_gap(spare, jobs, slots) }
+
+  var meets_before = false, meets_after = false
+  for other, job in jobs {
+    invariant not meets_before or any done in 0..other {
+      jobs[done].hems_in(jobs[spare]) and runs_into(slots[done], slots[spare])
+    }
+
+    invariant not meets_after or any done in 0..other {
+      jobs[done].hems_in(jobs[spare]) and runs_into(slots[spare], slots[done])
+    }
+
+    if not job.hems_in(jobs[spare]) { continue }
+    if timing.ends_at_start(slots[other], slots[spare]) { meets_before = true }
+    if timing.ends_at_start(slots[spare], slots[other]) { meets_after = true }
+  }
+
+  meets_before and meets_after
 }
 
 fn checked_delays(plan: Plan, slots: [Slot]) -> List<Int> {

@@ -1,4 +1,5 @@
 import ./parse { parse }
+import ./plan { spare_name }
 
 fn machine(deadline: Str) -> Plan {
   parse("""
@@ -33,4 +34,16 @@ test "refuses a missing offset, one past its period and a fixed one that has mov
 test "refuses a job that runs into its own next run" {
   expect check(parse("message m every 10us takes 10us"), [3]).slots.size == 1
   expect check(parse("message m every 10us takes 11us"), [0]) fails :misplaced(0)
+}
+
+test "refuses a spare slot that could begin earlier or end later, even if a slower one is there" {
+  var plan = parse("message m every 100us takes 10us")
+  plan.jobs.push(Job { ..plan.jobs[0], name: spare_name, kind: :spare, duration: 90 })
+  expect check(plan, [0, 10]).slots.size == 2
+
+  plan.jobs[1].duration = 89
+  expect check(plan, [0, each(10, 11)]) fails :short_spare(1)
+
+  plan.jobs.push(Job { ..plan.jobs[1], period: 200, duration: 1 })
+  expect check(plan, [0, 10, 99]) fails :short_spare(1)
 }

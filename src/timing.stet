@@ -31,6 +31,7 @@ pub spec fn never_overlap(a: Slot, b: Slot) -> Bool {
 
 // Some run of `a` ends just as one of `b` starts.
 pub spec fn runs_into(a: Slot, b: Slot) -> Bool {
+  opaque
   any m: Int, n: Int { end_of(a, m) == start_of(b, n) }
 }
 
@@ -46,6 +47,17 @@ pub fn are_apart(a: Slot, b: Slot) -> Bool {
   }
 
   a.duration <= distance <= beat - b.duration
+}
+
+pub fn ends_at_start(a: Slot, b: Slot) -> Bool {
+  claim if result { runs_into(a, b) }
+
+  target = a.offset + a.duration - b.offset
+  spec n = strides_to(target, b.period, a.period)
+  spec m = (n * b.period - target) / a.period
+  prove if target % a.period.gcd(b.period) == 0 { end_of(a, m) == start_of(b, n) }
+
+  target % a.period.gcd(b.period) == 0
 }
 
 // What `are_apart` asks for is also needed, so a search that goes by it misses no table.
