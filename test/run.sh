@@ -45,6 +45,14 @@ sed 's/$/ at 0us/' hard.plan > running.plan
 expect_exit 3 "$PROGRAM" hard.plan --effort 1 --keep running.plan
 diff first out
 
+# The effort runs out before any of these has been in another's way.
+{
+  printf 'controller a\ncontroller b\ntask lone on b every 1ms takes 1us\n'
+  seq 20000 | sed 's/.*/task t& on a every 1s takes 1us/'
+} > many.plan
+expect_exit 3 "$PROGRAM" many.plan --effort 3
+printf 'No table was found, but one may exist.\nA higher --effort searches for longer.\n' | diff - out
+
 # So many of these overlap that the fewest moves can't be settled.
 for n in $(seq 0 59); do
   echo "message m$n every $((1 << n % 3))ms takes $((20 + n % 7))us at $((n * n * 37 % 1000))us"
