@@ -49,3 +49,26 @@ test "packs thousands of like messages, though its turns end in the middle of pl
   message = Job { name: "message", kind: :message, resource: 0, period: 10_000, duration: 4 }
   expect decide_within(Plan { jobs: List.filled(2500, message) }, 100_000_000) is :fits(_)
 }
+
+test "wherever the budget runs out, a job is only called hard if it competes with another" {
+  var rng = random.new(each(190..194)), named = 0, unnamed = 0
+  for _ in 0..20 {
+    var plan = samples.busy_machine(edit rng)
+    lone = plan.jobs.size
+    plan.jobs.push(Job { name: "lone", kind: :task, resource: 5, period: 500, duration: 1 })
+    plan.resources.push("aside")
+
+    // With no chains and one period, each job fits in the first gap that it's tried in.
+    is_easy = rng.below(2) == 0
+    if is_easy {
+      plan.chains.clear()
+      for edit job in plan.jobs { job.period = 8000 }
+    }
+
+    :unknown(hardest) = decide_within(plan, rng.below(40_000)) else continue
+    expect not hardest.has(lone) and (hardest.is_empty() or not is_easy)
+    if hardest.is_empty() { unnamed += 1 } else { named += 1 }
+  }
+
+  expect named > 0 and unnamed > 0
+}
