@@ -28,7 +28,8 @@
 - A slower spare row that gives way to a faster one goes to the longest gap that's found, or is left
   out if there's none.
 - After a set amount of work the program says that it doesn't know, with exit code 3. It never
-  passes that off as a conflict.
+  passes that off as a conflict. A job has proved hard if it had to displace another, or if one of
+  its chains came out late.
 - The controllers' clocks are taken to be in step. The table adds no gap for drift or for switching
   tasks, so those belong in the worst-case durations.
 - One job may start in the very microsecond that another ends, and may use its output.

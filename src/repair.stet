@@ -58,6 +58,9 @@ pub fn Repair.hardest_first(self) -> List<Size> {
   first_order(@plan).sorted_by(job => -@setbacks(job))
 }
 
+// The same, of just the jobs that have proved hard.
+pub fn Repair.hard_jobs(self) -> List<Size> { @hardest_first().filter(job => @setbacks(job) > 0) }
+
 // How often the job has had to displace others, or one of its chains has been late.
 fn Repair.setbacks(self, job: Size) -> Int {
   @job_trouble[job] - 1 + @chains_of[job].sum(chain => @chain_trouble[chain] - 1)

@@ -16,6 +16,8 @@ pub fn describe(answer: Answer) -> Text uses nothing {
     :changed(table, changes, is_fewest) =>
       describe_table(table) + "\n" + describe_changes(table, changes, is_fewest)
     :conflict(conflict) => describe_conflict(conflict)
+    :undecided(hardest) if hardest.jobs.is_empty() =>
+      "No table was found, but one may exist.\nA higher --effort searches for longer.\n"
     :undecided(hardest) =>
       "No table was found, but one may exist. These were the hardest to place:\n\n"
         + indent(as_lines(hardest))

@@ -261,6 +261,11 @@ test "a search that gave up isn't printed as a conflict" {
     """
 }
 
+test "a search that gave up with no job proving hard names none" {
+  expect describe(:undecided(parse(clash).only([])))
+    == "No table was found, but one may exist.\nA higher --effort searches for longer.\n"
+}
+
 fn table_for(plan: Plan) -> Timetable {
   :table(table) = solve.solve(plan, 1) else panic("expected a table")
   table

@@ -13,8 +13,8 @@ import ./windows
 
 pub type Verdict =
   | fits(List<Offset>)
-  | impossible(Plan)  // A part of the plan that has no table.
-  | unknown(hardest_first: List<Size>)
+  | impossible(Plan)                    // A part of the plan that has no table.
+  | unknown(hardest_first: List<Size>)  // Just the jobs that have proved hard, if any have.
 
 pub fn decide(plan: Plan, edit budget: Budget) -> Verdict {
   claim if result is :impossible(part) { has_no_table(part) }
@@ -67,7 +67,7 @@ fn alternate(plan: Plan, queues: [Queue], edit budget: Budget) -> Verdict {
     }
   }
 
-  :unknown(quick.hardest_first())
+  :unknown(quick.hard_jobs())
 }
 
 // Searches for a table in which the queues are lined up. Other work may not fit around them where
