@@ -81,7 +81,11 @@ fn is_loose(chain: Chain, plan: Plan, window: Length) -> Bool {
 fn slack(chain: Chain, plan: Plan) -> Int {
   steps = chain.steps.map(step => plan.jobs[step])
   slowest = steps.map(step => step.period).max() else panic("a chain has steps")
-  chain.deadline - (slowest - steps[0].period) - steps.sum(step => step.duration)
+
+  // A reading that comes back to a step waits for its next run.
+  returns =
+    steps.sum(step => step.period) - Set.of(chain.steps).keys().sum(step => plan.jobs[step].period)
+  chain.deadline - (slowest - steps[0].period) - returns - steps.sum(step => step.duration)
 }
 
 // A deadline only limits where a slow step is tried once the chain's sensor and one of its slow

@@ -67,6 +67,17 @@ test "so is one whose last step is tied to a fixed one by another chain" {
   ) is :impossible(_)
 }
 
+test "so is one that comes back to a task, and so takes a whole minute" {
+  expect search_briefly(
+    machine + """
+      task drive on a every 60s takes 100us
+      message back every 60s takes 100us
+      task log on a every 60s takes 100us at 500us
+      chain c within 60001000us: sense -> value -> drive -> back -> drive
+      """
+  ) is :impossible(part) and part.jobs.all(job => job.name != "log")
+}
+
 test "a chain slides on if a slow job has its place in the first window" {
   expect search_briefly(
     machine + """
