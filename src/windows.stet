@@ -73,8 +73,12 @@ fn windows(plan: Plan) -> List<Length> {
 
 // Its slow steps could be many windows apart. Without it, each is tried in just one.
 fn is_loose(chain: Chain, plan: Plan, window: Length) -> Bool {
-  chain.steps.count(step => is_slow(plan.jobs[step], window)) > 1
-    and slack(chain, plan) / chain.steps.size >= window
+  [first, .., last] =
+    chain.steps.map(step => plan.jobs[step]).filter(job => is_slow(job, window)) else return false
+
+  // Steps between two fixed ones only gain from slack if it lets them wait for a later run.
+  is_enclosed = first.fixed is not none and last.fixed is not none
+  slack(chain, plan) >= if is_enclosed { last.period } else { window * chain.steps.size }
 }
 
 // Roughly how much longer the deadline is than the chain's least delay.

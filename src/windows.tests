@@ -78,6 +78,23 @@ test "so is one that comes back to a task, and so takes a whole minute" {
   ) is :impossible(part) and part.jobs.all(job => job.name != "log")
 }
 
+test "a step between two fixed ones is held there, however long the deadline" {
+  // `report` can only be at 500, so `tick` can't be at 400. Nor can it be after 800, since the
+  // fixed `last` is there. Anywhere else, it splits the gap that `value` needs.
+  expect search_briefly("""
+    controller a
+    message beat every 1ms takes 400us at 0us
+    task count on a every 60s takes 100us at 400us
+    message report every 60s takes 100us
+    task log on a every 60s takes 100us at 600us
+    message last every 60s takes 50us at 950us
+    message tick every 1ms takes 150us
+    message value every 60s takes 450us
+    chain logging within 30s: count -> report -> log
+    """)
+    is :impossible(_)
+}
+
 test "a chain slides on if a slow job has its place in the first window" {
   expect search_briefly(
     machine + """
