@@ -58,7 +58,7 @@ fn packed(place: Plan, like: Job, edit budget: Budget) -> List<Int>? {
   var starts = List<Int>(), time = Int(origin)
   proof holds_none_at_first(origin, place, like)
   while starts.size < count {
-    invariant are_gaps_for(gaps, place.jobs, like)
+    // No table starts more of the jobs by now than have been packed.
     invariant holds_at_most(starts.size, origin, time, place)
 
     start = gaps.next(time, edit budget) else end

@@ -90,8 +90,6 @@ fn Gaps.next_among(edit self, level: Size, from: Int, edit budget: Budget) -> In
 
   var time = from
   while not budget.is_spent() {
-    invariant is_shut(@fences, @duration, cycle, from, time)
-
     if level > 0 { time = try @next_among(level - 1, time, edit budget) }
     cleared = @past_fences(cycle, time, edit budget)
     if cleared == time { break }

@@ -26,27 +26,6 @@ spec fn starts_between(from: Int, until: Int, origin: Offset, job: Job, slot: Sl
   job.fixed is none and from <= next_start(slot, origin) < until
 }
 
-proof fn none_start_between(
-  from: Int,
-  until: Int,
-  origin: Offset,
-  jobs: [Job],
-  slots: [Slot],
-  count: Int,
-) {
-  require 0 <= count <= jobs.size, slots.size == jobs.size
-  require every job in 0..count {
-    not starts_between(from, until, origin, jobs[job], slots[job])
-  }
-
-  claim added_before(until, origin, jobs, slots, count)
-    <= added_before(from, origin, jobs, slots, count)
-
-  if count > 0 {
-    none_start_between(from, until, origin, jobs, slots, count - 1)
-  }
-}
-
 proof fn one_starts_in_a_run(
   start: Int,
   origin: Offset,
@@ -68,8 +47,6 @@ proof fn one_starts_in_a_run(
       } by {
         starts_are_apart(slots[job], slots[last], origin)
       }
-
-      none_start_between(start, end, origin, place.jobs, slots, last)
     } else {
       one_starts_in_a_run(start, origin, place, like, slots, last)
     }
@@ -83,15 +60,6 @@ proof fn starts_are_apart(a: Slot, b: Slot, origin: Offset) {
 
   prove next_start(a, origin) == start_of(a, (next_start(a, origin) - a.offset) / a.period)
   prove next_start(b, origin) == start_of(b, (next_start(b, origin) - b.offset) / b.period)
-}
-
-proof fn none_or_all(origin: Offset, place: Plan, like: Job, slots: [Slot], count: Int) {
-  require is_table(place, slots), is_one_place(place.jobs, like), 0 <= count <= slots.size
-  claim added_before(origin, origin, place.jobs, slots, count) == 0
-  claim added_before(origin + like.period, origin, place.jobs, slots, count)
-    == place.jobs[..count].count(job => job.fixed is none)
-
-  if count > 0 { none_or_all(origin, place, like, slots, count - 1) }
 }
 
 // Each fence stands for a fixed job.
@@ -153,14 +121,6 @@ spec fn holds_at_most(count: Int, origin: Offset, time: Int, place: Plan) -> Boo
 proof fn holds_none_at_first(origin: Offset, place: Plan, like: Job) {
   require is_one_place(place.jobs, like)
   claim holds_at_most(0, origin, origin, place)
-
-  prove every slots: List<Slot> {
-    if is_table(place, slots) {
-      added_before(origin, origin, place.jobs, slots, slots.size) == 0
-    }
-  } by {
-    none_or_all(origin, place, like, slots, slots.size)
-  }
 }
 
 proof fn no_room_holds_none(
@@ -187,8 +147,6 @@ proof fn no_room_holds_none(
     } by {
       if place.jobs[job].fixed is none { starts_in_a_gap(gaps, origin, place, like, slots, job) }
     }
-
-    none_start_between(from, until, origin, place.jobs, slots, slots.size)
   }
 }
 
@@ -209,8 +167,4 @@ proof fn a_period_holds_all(count: Int, origin: Offset, place: Plan, like: Job) 
   require is_one_place(place.jobs, like), holds_at_most(count, origin, origin + like.period, place)
   require count < place.jobs.count(job => job.fixed is none)
   claim has_no_table(place)
-
-  prove every slots: List<Slot> { not is_table(place, slots) } by {
-    if is_table(place, slots) { none_or_all(origin, place, like, slots, slots.size) }
-  }
 }

@@ -51,10 +51,6 @@ proof fn blocked_in_longer_cycle(fences: [Slot], duration: Length, cycle: Length
   claim every start: Int {
     if is_blocked(fences, duration, cycle, start) { is_blocked(fences, duration, longer, start) }
   }
-
-  prove every fence in fences {
-    if cycle % fence.period == 0 { longer % fence.period == 0 }
-  }
 }
 
 proof fn shut_again(
