@@ -25,6 +25,9 @@ pub fn search(plan: Plan, order: [Size], edit budget: Budget) -> Finding {
   lengths = windows(plan)
   if not unfixed.any(job => is_slow(job, lengths[0])) { return :unknown }
 
+  // Each window compares every pair of jobs. Steps that are too few for that are left to others.
+  if budget.left < lengths.size * plan.jobs.size * plan.jobs.size { return :unknown }
+
   search_in(lengths, plan, order, edit budget)
 }
 

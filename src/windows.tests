@@ -115,3 +115,10 @@ test "a slow step isn't pushed past a fast sensor's readings one at a time" {
     """)
     is :fits(_)
 }
+
+test "no steps are taken from a budget that couldn't compare all of the jobs" {
+  var plan = samples.messages([(1000, 1)] + List.filled(200, (1_000_000, 1)))
+  for job in 0..200 { plan.jobs[job].fixed = job }
+  var budget = Budget { left: 30_000 }
+  expect search(plan, plan.all_jobs(), edit budget) == :unknown and budget.left == 30_000
+}
