@@ -39,6 +39,10 @@ fn search_in(lengths: [Length], plan: Plan, order: [Size], edit budget: Budget) 
   for window in lengths {
     var trial = plan
     trial.chains.retain(chain => not is_loose(chain, plan, window))
+    if conflict_if_untied(trial, linked, window, edit budget) is some(part) {
+      return :impossible(part)
+    }
+
     offsets = match exhaustive.search(trial, linked, edit budget, window) {
       :fits(offsets) => offsets
       :impossible(part) => return :impossible(part)
@@ -59,6 +63,26 @@ fn search_in(lengths: [Length], plan: Plan, order: [Size], edit budget: Budget) 
   }
 
   :unknown
+}
+
+// A chain with a fixed slow step keeps its other steps from sliding, and they may still have a long
+// way to go. So this first looks for a conflict that doesn't need such chains.
+fn conflict_if_untied(plan: Plan, order: [Size], window: Length, edit budget: Budget) -> Plan? {
+  claim if result is some(part) { has_no_table(part) }
+
+  if not plan.chains.any(chain => is_tied(chain, plan, window)) { return none }
+
+  untied = Plan { ..plan, chains: plan.chains.filter(chain => not is_tied(chain, plan, window)) }
+  if exhaustive.search(untied, order, edit budget, window) is :impossible(part) {
+    part
+  } else {
+    none
+  }
+}
+
+fn is_tied(chain: Chain, plan: Plan, window: Length) -> Bool {
+  slow = chain.steps.map(step => plan.jobs[step]).filter(job => is_slow(job, window))
+  slow.any(job => job.fixed is none) and slow.any(job => job.fixed is not none)
 }
 
 // The times after which more and more of the jobs repeat, from the longest that's still short.

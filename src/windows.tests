@@ -116,6 +116,20 @@ test "a slow step isn't pushed past a fast sensor's readings one at a time" {
     is :fits(_)
 }
 
+test "a step that has no gap is ruled out, though fixed steps leave it most of a minute" {
+  expect search_briefly("""
+    controller a
+    message beat every 1ms takes 400us at 0us
+    message echo every 1ms takes 100us at 600us
+    task count on a every 60s takes 100us at 0us
+    message report every 60s takes 301us
+    task log on a every 60s takes 100us at 50s
+    chain logging within 51s: count -> report -> log
+    """)
+      is :impossible(part)
+    and part.chains.is_empty()
+}
+
 test "no steps are taken from a budget that couldn't compare all of the jobs" {
   var plan = samples.messages([(1000, 1)] + List.filled(200, (1_000_000, 1)))
   for job in 0..200 { plan.jobs[job].fixed = job }
