@@ -6,8 +6,8 @@
 3. A chain passes only if its slowest reading meets the deadline, and that's the delay I'm shown.
 4. If I'm told that some tasks don't fit together, then no table for them exists, and none with
    a deadline shorter than the one that I'm told is needed.
-5. Room that I'm shown is really free, so a task that I add there moves nothing else, and it fills
-   its gap.
+5. Room that I'm shown is really free, and fills its gap. A task that I add there moves nothing
+   else.
 6. The same plan always gives the same table, with the same effort and version of the program.
 7. No table that I'm given has two controllers sending one message.
 8. The list of changes is true and complete: whatever it doesn't name runs exactly where it did, and

@@ -51,7 +51,8 @@ diff first out
   seq 20000 | sed 's/.*/task t& on a every 1s takes 1us/'
 } > many.plan
 expect_exit 3 "$PROGRAM" many.plan --effort 3
-printf 'No table was found, but one may exist.\nA higher --effort searches for longer.\n' | diff - out
+printf '%s\n' 'No table was found, but one may exist.' 'A higher --effort searches for longer.' |
+  diff - out
 
 # So many of these overlap that the fewest moves can't be settled.
 for n in $(seq 0 59); do
