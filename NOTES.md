@@ -17,56 +17,53 @@
     own start.
 
 ## Other rules
-- A chain's delay runs from the start of the sensor's task to the end of the motor's task. An event
-  just after a reading also waits for the next one, so a deadline that counts from the event has to
-  be written one sensor period shorter.
+These are the rules that neither SPEC.md nor README.md gives.
+
+### Timing
+- An event just after a reading also waits for the next one, so a deadline that counts from the
+  event has to be written one sensor period shorter.
 - A reading that a slower step never uses, because a newer one replaced it, still counts. It arrives
   when the newer one does.
-- Deadlines come before room. After them, each controller and the network get the longest spare slot
-  that can be found at their shortest period, since a slot that comes often also suits slower work.
-  That may use up a chain's margin. To keep a margin, write a shorter deadline.
-- A slower spare row that gives way to a faster one goes to the longest gap that's found, or is left
-  out if there's none.
-- After a set amount of work the program says that it doesn't know, with exit code 3. It never
-  passes that off as a conflict. A job has proved hard if it had to displace another, or if one of
-  its chains came out late.
 - The controllers' clocks are taken to be in step. The table adds no gap for drift or for switching
   tasks, so those belong in the worst-case durations.
 - One job may start in the very microsecond that another ends, and may use its output.
-- A run may cross the end of the cycle. It then also takes up the start of the next.
+
+### Which table is printed
+- Deadlines come first, then the fewest moves if there's `--keep`, and then room. Room may use up a
+  chain's margin, so to keep a margin, write a shorter deadline.
+- Each controller and the network get the longest spare slot that can be found at their shortest
+  period, since a slot that comes often also suits slower work. A slower one that gives way to it
+  goes to the longest gap that's found, or is left out if there's none.
+- `% busy` leaves out the spare slots, and is rounded up.
+- `--pin` doesn't keep the plan's comments. Without a table, it changes nothing in the output.
+
+### Effort
+- Effort is a count of steps and not a time, so a slower computer gives the same table. A different
+  `--effort` may give a different one.
+- If the chains together have more readings in their cycles than the effort can check, the program
+  gives up at once, and names the chain that it got to.
+- A job has proved hard if it had to displace another, or if one of its chains came out late.
+- The search for fewer moves gets half as much effort again as the search for a table. If that runs
+  out while three moves may be enough, it also gets what the search for a table left over. It runs
+  even if that search gave up, so `--keep` may find a table where there's exit code 3 without it.
+
+### Names
+- Names are case-sensitive, and can't hold a space, `#`, `:` or `->`. Tasks and messages share one
+  set of names. None of them may be called `(spare)`, and no controller may be called `network`.
+- Names that differ only in invisible characters, or in whether an accented letter is typed as one
+  character or two, are the same name, within a plan and between PLAN and OLD. What's removed is
+  printed as OLD lists it, and the rest as PLAN does.
+
+### Mistakes
 - Lines end with LF or CR LF. Any other line break between two pieces of text is refused, even in a
   comment.
 - A time with a point or a comma is refused, since `1.500` means different things in German and
   English. Periods, durations and deadlines can't be zero, and `at` has to be less than the period.
 - Times are counted in 64 bits, so a time or a cycle over 10^15 us (31 years) is refused. So is a
   chain whose periods and durations add up to over four times that.
-- Names are case-sensitive, and can't hold a space, `#`, `:` or `->`. Tasks and messages share one
-  set of names. None of them may be called `(spare)`, and no controller may be called `network`.
-- Names that differ only in invisible characters, or in whether an accented letter is typed as one
-  character or two, are the same name. It's printed as it was listed.
 - A chain may visit a task twice, but can't have two messages in a row.
-- A message with two senders is a mistake at the first chain that brings the second one.
-- A task that's longer than its period is a conflict, and not a mistake in the file.
-- Only the first mistake in a file, or one conflict, is reported. A plan with no jobs is a mistake.
-- Effort is a count of steps and not a time, so a slower computer gives the same table. A different
-  `--effort` may give a different one.
-- If the chains together have more readings in their cycles than the effort can check, the program
-  gives up at once, and names the chain that it got to.
-- `% busy` leaves out the spare slots, and is rounded up.
-- `--pin` doesn't keep the plan's comments. Without a table, it changes nothing in the output.
-- `--keep` matches the names of jobs and controllers as a plan does, so invisible characters and the
-  way an accent is typed don't count. What's removed is printed as OLD spells it, and the rest as
-  PLAN does.
+- A plan with no jobs is a mistake. A job that's longer than its period is a conflict instead.
 - What's a mistake in any plan is one in OLD too, even in a chain, though its chains only say who
-  sends each message. That includes a message with two senders, and having no jobs. An error calls
-  `-` standard input.
-- With `--keep`, the fewest moves come after deadlines and before room.
-- The search for fewer moves gets half as much effort again as the search for a table. If that runs
-  out while three moves may be enough, it also gets what the search for a table left over. It runs
-  even if that search gave up, so `--keep` may find a table where there's exit code 3 without it.
-- With `--runs`, a place whose last run crosses the end of the cycle has no row at 0. Its rows begin
-  where that run ends.
-- With `--keep` and `--runs`, the changes aren't listed. If fewer moves may be enough, that's said
-  on standard error, and the exit code is still 0.
-- The limit of 1,000,000 runs is for all places together, and `(spare)` rows don't count. It only
-  applies once there's a table. `--runs` with `--pin` is refused before the plan is read.
+  sends each message. An error calls `-` standard input.
+- Only the first mistake, or one conflict, is reported. `--runs` with `--pin` is refused before the
+  plan is read, and a message with two senders at the first chain that brings the second one.
