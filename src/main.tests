@@ -13,121 +13,131 @@ const small_plan = """
 
   """
 
-fn with_tool(scene: fn()) {
-  scenarios.run(main, autostart: false, files: [("small.plan", small_plan)], scene)
+// Runs the command once, in a folder that has `plan` as machine.plan and `running` as running.plan.
+fn cycletable(
+  arguments: Str,
+  plan: [u8] = [],
+  running: [u8] = [],
+  input: [u8] = [],
+) -> CommandResult {
+  var result = CommandResult {}
+  scenarios.run(
+    main,
+    autostart: false,
+    files: [("machine.plan", plan), ("running.plan", running)],
+    () => { result = run_command(arguments, input) },
+  )
+  result
 }
+
+// What's printed for a conflict of these lines.
+fn no_table(lines: Str, reason: Str) -> CommandResult {
+  listing = lines.lines().map(line => "  {line}\n").join("")
+  CommandResult {
+    exit_code: 1,
+    stdout: "No table exists. These don't fit together:\n\n{listing}\n{reason}"
+      + "The rest of the plan may have other conflicts.\n",
+  }
+}
+
+fn latin1_plan() -> List<u8> { concat(["controller F", [u8(0xfc)], "ller"]) }
 
 fn error(message: Str) -> CommandResult {
   CommandResult { exit_code: 2, stderr: "cycletable: {message}\n" }
 }
 
 test "prints the table and each chain's worst delay" with scenarios {
-  with_tool(() => {
-    expect run_command("small.plan") == CommandResult {
-      stdout: """
-        The cycle is 2000 us long. All times are in microseconds.
+  expect cycletable("machine.plan", small_plan) == CommandResult {
+    stdout: """
+      The cycle is 2000 us long. All times are in microseconds.
 
-        Controller infeed, 10% busy
-          offset  duration  period  name
-               0       900    1000  (spare)
-             900       100    1000  read_mark
+      Controller infeed, 10% busy
+        offset  duration  period  name
+             0       900    1000  (spare)
+           900       100    1000  read_mark
 
-        Controller sealer, 16% busy
-          offset  duration  period  name
-              50       301    2000  move_jaw
-             351      1699    2000  (spare)
+      Controller sealer, 16% busy
+        offset  duration  period  name
+            50       301    2000  move_jaw
+           351      1699    2000  (spare)
 
-        Controller idle, unused
+      Controller idle, unused
 
-        Network, 5% busy
-          offset  duration  period  name
-               0        50    1000  mark
-              50       950    1000  (spare)
+      Network, 5% busy
+        offset  duration  period  name
+             0        50    1000  mark
+            50       950    1000  (spare)
 
-        Chains
-          worst delay  deadline  margin  chain
-                 1451      1451       0  cut
+      Chains
+        worst delay  deadline  margin  chain
+               1451      1451       0  cut
 
-        """,
-    }
-  })
+      """,
+  }
 }
 
 test "pins a table, and a task can then be added in a spare slot" with scenarios {
-  with_tool(() => {
-    pinned = run_command("small.plan --pin").stdout
-    expect pinned == """
-      controller infeed
-      controller sealer
-      controller idle
-      task read_mark on infeed every 1000us takes 100us at 900us
-      message mark every 1000us takes 50us at 0us
-      task move_jaw on sealer every 2000us takes 301us at 50us
-      # spare on network every 1000us takes 950us at 50us
-      # spare on infeed every 1000us takes 900us at 0us
-      # spare on sealer every 2000us takes 1699us at 351us
-      chain cut within 1451us: read_mark -> mark -> move_jaw
+  pinned = cycletable("machine.plan --pin", small_plan).stdout
+  expect pinned == """
+    controller infeed
+    controller sealer
+    controller idle
+    task read_mark on infeed every 1000us takes 100us at 900us
+    message mark every 1000us takes 50us at 0us
+    task move_jaw on sealer every 2000us takes 301us at 50us
+    # spare on network every 1000us takes 950us at 50us
+    # spare on infeed every 1000us takes 900us at 0us
+    # spare on sealer every 2000us takes 1699us at 351us
+    chain cut within 1451us: read_mark -> mark -> move_jaw
 
-      """
+    """
 
-    added =
-      run_command("- --pin", input: pinned + "task heat on sealer every 2ms takes 1699us").stdout
-    expect added.contains("move_jaw on sealer every 2000us takes 301us at 50us")
-    expect added.contains("heat on sealer every 2000us takes 1699us at 351us")
-    expect run_command(
-      "- --pin",
-      input: pinned + "task heat on sealer every 2ms takes 1700us",
-    ).exit_code == 1
-  })
+  added = cycletable("- --pin", input: pinned + "task heat on sealer every 2ms takes 1699us").stdout
+  expect added.contains("move_jaw on sealer every 2000us takes 301us at 50us")
+  expect added.contains("heat on sealer every 2000us takes 1699us at 351us")
+  expect cycletable(
+    "- --pin",
+    input: pinned + "task heat on sealer every 2ms takes 1700us",
+  ).exit_code == 1
 }
 
 test "prints what doesn't fit together" with scenarios {
-  with_tool(() => {
-    expect run_command("-", input: small_plan.replace("1451us", "1450us")) == CommandResult {
-      exit_code: 1,
-      stdout: """
-        No table exists. These don't fit together:
+  expect cycletable("-", input: small_plan.replace("1451us", "1450us")) == CommandResult {
+    exit_code: 1,
+    stdout: """
+      No table exists. These don't fit together:
 
-          controller infeed
-          controller sealer
-          task read_mark on infeed every 1000us takes 100us at 900us
-          message mark every 1000us takes 50us at 0us
-          task move_jaw on sealer every 2000us takes 301us
-          chain cut within 1450us: read_mark -> mark -> move_jaw
+        controller infeed
+        controller sealer
+        task read_mark on infeed every 1000us takes 100us at 900us
+        message mark every 1000us takes 50us at 0us
+        task move_jaw on sealer every 2000us takes 301us
+        chain cut within 1450us: read_mark -> mark -> move_jaw
 
-        With no other change, chain cut would need a deadline of at least 1451 us.
-        The rest of the plan may have other conflicts.
+      With no other change, chain cut would need a deadline of at least 1451 us.
+      The rest of the plan may have other conflicts.
 
-        """,
-    }
-  })
+      """,
+  }
 }
 
 fn for_each_axis(count: Int, lines: fn(Int) -> Text) -> Text {
   List.filled_by(count, index => lines(index + 1)).join("")
 }
 
-// What's printed for a conflict of these lines, where each chain's name ends with its number.
-fn too_short(lines: Str, chain: Str, count: Int, needed: fn(Int) -> Int) -> CommandResult {
-  listing = lines.lines().map(line => "  {line}\n").join("")
-  advice = for_each_axis(
+// The reason for a conflict of chains whose names end with their numbers.
+fn too_short(chain: Str, count: Int, needed: fn(Int) -> Int) -> Text {
+  for_each_axis(
     count,
     n => "With no other change, chain {chain}{n} would need a deadline of at least {needed(n)} us.\n",
   )
-  CommandResult {
-    exit_code: 1,
-    stdout: "No table exists. These don't fit together:\n\n{listing}\n{advice}"
-      + "The rest of the plan may have other conflicts.\n",
-  }
 }
 
 test "twelve axes behind one encoder are told the deadline that they need" with scenarios {
   plan = "controller main\ntask encoder on main every 4000us takes 100us\n"
     + for_each_axis(12, n => "task axis{n} on main every 4000us takes 100us\n")
     + for_each_axis(12, n => "chain follow{n} within 1200us: encoder -> axis{n}\n")
-  with_tool(() => {
-    expect run_command("-", input: plan) == too_short(plan, "follow", 12, _ => 1300)
-  })
+  expect cycletable("-", input: plan) == no_table(plan, too_short("follow", 12, _ => 1300))
 }
 
 fn drives(count: Int, other_work: Str) -> Text {
@@ -145,9 +155,8 @@ fn drives(count: Int, other_work: Str) -> Text {
 test "nine drives that wait for the network are named without the easy work" with scenarios {
   plan = drives(10, "task count_packs on main every 4000us takes 300us\n")
     + "chain follow10 within 2000us: encoder -> set10 -> axis10\n"
-  with_tool(() => {
-    expect run_command("-", input: plan) == too_short(drives(9, ""), "follow", 9, n => 590 + 5 * n)
-  })
+  expect cycletable("-", input: plan)
+    == no_table(drives(9, ""), too_short("follow", 9, n => 590 + 5 * n))
 }
 
 test "nine sensors ahead of one brake are told the deadline that they need" with scenarios {
@@ -160,51 +169,47 @@ test "nine sensors ahead of one brake are told the deadline that they need" with
 
       """)
     + for_each_axis(9, n => "chain stop{n} within 730us: eye{n} -> jam{n} -> brake\n")
-  with_tool(() => {
-    expect run_command("-", input: plan) == too_short(plan, "stop", 9, _ => 735)
-  })
+  expect cycletable("-", input: plan) == no_table(plan, too_short("stop", 9, _ => 735))
 }
 
 test "nine axes that fit in just one order get their table" with scenarios {
   plan = "controller main\ntask encoder on main every 4ms takes 100us at 0us\n"
     + for_each_axis(9, n => "task axis{n} on main every 4ms takes 100us\n")
     + for_each_axis(9, n => "chain follow{n} within {1100 - 100 * n}us: encoder -> axis{n}\n")
-  with_tool(() => {
-    expect run_command("-", input: plan) == CommandResult {
-      stdout: """
-        The cycle is 4000 us long. All times are in microseconds.
+  expect cycletable("-", input: plan) == CommandResult {
+    stdout: """
+      The cycle is 4000 us long. All times are in microseconds.
 
-        Controller main, 25% busy
-          offset  duration  period  name
-               0       100    4000  encoder
-             100       100    4000  axis9
-             200       100    4000  axis8
-             300       100    4000  axis7
-             400       100    4000  axis6
-             500       100    4000  axis5
-             600       100    4000  axis4
-             700       100    4000  axis3
-             800       100    4000  axis2
-             900       100    4000  axis1
-            1000      3000    4000  (spare)
+      Controller main, 25% busy
+        offset  duration  period  name
+             0       100    4000  encoder
+           100       100    4000  axis9
+           200       100    4000  axis8
+           300       100    4000  axis7
+           400       100    4000  axis6
+           500       100    4000  axis5
+           600       100    4000  axis4
+           700       100    4000  axis3
+           800       100    4000  axis2
+           900       100    4000  axis1
+          1000      3000    4000  (spare)
 
-        Network, unused
+      Network, unused
 
-        Chains
-          worst delay  deadline  margin  chain
-                 1000      1000       0  follow1
-                  900       900       0  follow2
-                  800       800       0  follow3
-                  700       700       0  follow4
-                  600       600       0  follow5
-                  500       500       0  follow6
-                  400       400       0  follow7
-                  300       300       0  follow8
-                  200       200       0  follow9
+      Chains
+        worst delay  deadline  margin  chain
+               1000      1000       0  follow1
+                900       900       0  follow2
+                800       800       0  follow3
+                700       700       0  follow4
+                600       600       0  follow5
+                500       500       0  follow6
+                400       400       0  follow7
+                300       300       0  follow8
+                200       200       0  follow9
 
-        """,
-    }
-  })
+      """,
+  }
 }
 
 test "slow sensors can take turns at the runs of a fast brake" with scenarios {
@@ -212,65 +217,61 @@ test "slow sensors can take turns at the runs of a fast brake" with scenarios {
   plan = "controller main\ntask brake on main every 1ms takes 100us at 900us\n"
     + for_each_axis(9, n => "task eye{n} on main every 3ms takes 100us at {offsets[n - 1]}us\n")
     + for_each_axis(9, n => "chain stop{n} within 400us: eye{n} -> brake\n")
-  with_tool(() => {
-    expect run_command("-", input: plan) == CommandResult {
-      stdout: """
-        The cycle is 3000 us long. All times are in microseconds.
+  expect cycletable("-", input: plan) == CommandResult {
+    stdout: """
+      The cycle is 3000 us long. All times are in microseconds.
 
-        Controller main, 40% busy
-          offset  duration  period  name
-               0       600    1000  (spare)
-             600       100    3000  eye1
-             700       100    3000  eye2
-             800       100    3000  eye3
-             900       100    1000  brake
-            1600       100    3000  eye4
-            1700       100    3000  eye5
-            1800       100    3000  eye6
-            2600       100    3000  eye7
-            2700       100    3000  eye8
-            2800       100    3000  eye9
+      Controller main, 40% busy
+        offset  duration  period  name
+             0       600    1000  (spare)
+           600       100    3000  eye1
+           700       100    3000  eye2
+           800       100    3000  eye3
+           900       100    1000  brake
+          1600       100    3000  eye4
+          1700       100    3000  eye5
+          1800       100    3000  eye6
+          2600       100    3000  eye7
+          2700       100    3000  eye8
+          2800       100    3000  eye9
 
-        Network, unused
+      Network, unused
 
-        Chains
-          worst delay  deadline  margin  chain
-                  400       400       0  stop1
-                  300       400     100  stop2
-                  200       400     200  stop3
-                  400       400       0  stop4
-                  300       400     100  stop5
-                  200       400     200  stop6
-                  400       400       0  stop7
-                  300       400     100  stop8
-                  200       400     200  stop9
+      Chains
+        worst delay  deadline  margin  chain
+                400       400       0  stop1
+                300       400     100  stop2
+                200       400     200  stop3
+                400       400       0  stop4
+                300       400     100  stop5
+                200       400     200  stop6
+                400       400       0  stop7
+                300       400     100  stop8
+                200       400     200  stop9
 
-        """,
-    }
-  })
+      """,
+  }
 }
 
 test "says why tasks are too crowded" with scenarios {
-  with_tool(() => {
-    expect run_command("-", input: small_plan + "task heat on sealer every 5ms takes 700us")
-      == CommandResult {
-        exit_code: 1,
-        stdout: """
-          No table exists. These don't fit together:
+  expect cycletable("-", input: small_plan + "task heat on sealer every 5ms takes 700us")
+    == CommandResult {
+      exit_code: 1,
+      stdout: """
+        No table exists. These don't fit together:
 
-            controller sealer
-            task move_jaw on sealer every 2000us takes 301us
-            task heat on sealer every 5000us takes 700us
+          controller sealer
+          task move_jaw on sealer every 2000us takes 301us
+          task heat on sealer every 5000us takes 700us
 
-          With these periods they have to share 1000 us, but they need 1001 us.
-          The rest of the plan may have other conflicts.
+        With these periods they have to share 1000 us, but they need 1001 us.
+        The rest of the plan may have other conflicts.
 
-          """,
-      }
+        """,
+    }
 
-    expect run_command("-", input: "message m every 1ms takes 2ms").stdout
-      .contains("m takes longer than its period")
-  })
+  expect cycletable("-", input: "message m every 1ms takes 2ms").stdout
+    .contains("m takes longer than its period")
 }
 
 test "says so if a chain would take too long to check, unless its periods clash" with scenarios {
@@ -280,52 +281,45 @@ test "says so if a chain would take too long to check, unless its periods clash"
     task slow on a every 1000000s takes 1us
     chain c within 2000000s: fast -> slow
     """
-  with_tool(() => {
-    result = run_command("-", input: plan)
-    expect result.exit_code == 3 and result.stdout.contains("Chain c has 500000000000 readings")
-    expect run_command("-", input: plan.replace("1000000s", "999999999999us")).exit_code == 1
-  })
+  result = cycletable("-", input: plan)
+  expect result.exit_code == 3 and result.stdout.contains("Chain c has 500000000000 readings")
+  expect cycletable("-", input: plan.replace("1000000s", "999999999999us")).exit_code == 1
 }
 
 test "reports input that it can't use" with scenarios {
-  with_tool(() => {
-    expect run_command("x") == error("\"x\": no such file or folder")
-    expect run_command("-", input: "# Nothing\n") == error("the plan has no tasks or messages")
-    expect run_command("-", input: "\ncontroller") == error("line 2: expected: controller NAME")
-    scenarios.write_file("latin1.plan", concat(["controller F", [u8(0xfc)], "ller"]))
-    expect run_command("latin1.plan") == error("the plan has to be saved as UTF-8")
-    expect run_command("small.plan --effort 0").exit_code == 2
-    expect run_command("--help").stdout.contains("message NAME every")
-  })
+  expect cycletable("x") == error("\"x\": no such file or folder")
+  expect cycletable("-", input: "# Nothing\n") == error("the plan has no tasks or messages")
+  expect cycletable("-", input: "\ncontroller") == error("line 2: expected: controller NAME")
+  expect cycletable("machine.plan", latin1_plan()) == error("the plan has to be saved as UTF-8")
+  expect cycletable("machine.plan --effort 0", small_plan).exit_code == 2
+  expect cycletable("--help").stdout.contains("message NAME every")
 }
 
 test "refuses a message that two controllers send, in two chains or in one" with scenarios {
   command = each("-", "- --pin")
-  with_tool(() => {
-    expect run_command(command, input: """
-      controller infeed
-      controller sealer
-      controller drive
-      task read_mark on infeed every 1ms takes 100us
-      task read_heat on sealer every 1ms takes 100us
-      message status every 1ms takes 50us
-      task move_jaw on drive every 1ms takes 300us
-      chain cut within 450us: read_mark -> status -> move_jaw
-      chain seal within 450us: read_heat -> status -> move_jaw
-      """)
-      == error("line 9: infeed and sealer both send status: each needs a message of its own")
+  expect cycletable(command, input: """
+    controller infeed
+    controller sealer
+    controller drive
+    task read_mark on infeed every 1ms takes 100us
+    task read_heat on sealer every 1ms takes 100us
+    message status every 1ms takes 50us
+    task move_jaw on drive every 1ms takes 300us
+    chain cut within 450us: read_mark -> status -> move_jaw
+    chain seal within 450us: read_heat -> status -> move_jaw
+    """)
+    == error("line 9: infeed and sealer both send status: each needs a message of its own")
 
-    expect run_command(command, input: """
-      controller main
-      controller drive
-      task ask on main every 1ms takes 100us
-      message frame every 1ms takes 50us
-      task answer on drive every 1ms takes 100us
-      task steer on main every 1ms takes 100us
-      chain loop within 3ms: ask -> frame -> answer -> frame -> steer
-      """)
-      == error("line 7: main and drive both send frame: each needs a message of its own")
-  })
+  expect cycletable(command, input: """
+    controller main
+    controller drive
+    task ask on main every 1ms takes 100us
+    message frame every 1ms takes 50us
+    task answer on drive every 1ms takes 100us
+    task steer on main every 1ms takes 100us
+    chain loop within 3ms: ask -> frame -> answer -> frame -> steer
+    """)
+    == error("line 7: main and drive both send frame: each needs a message of its own")
 }
 
 test "a message may have several tasks that feed it, several readers or no chain" with scenarios {
@@ -342,41 +336,39 @@ test "a message may have several tasks that feed it, several readers or no chain
     chain cut within 550us: read_mark -> status -> move_jaw
     chain seal within 550us: read_speed -> status -> heat
     """
-  with_tool(() => {
-    expect run_command("-", input: plan) == CommandResult {
-      stdout: """
-        The cycle is 1000 us long. All times are in microseconds.
+  expect cycletable("-", input: plan) == CommandResult {
+    stdout: """
+      The cycle is 1000 us long. All times are in microseconds.
 
-        Controller infeed, 20% busy
-          offset  duration  period  name
-               0       100    1000  read_mark
-             100       100    1000  read_speed
-             200       800    1000  (spare)
+      Controller infeed, 20% busy
+        offset  duration  period  name
+             0       100    1000  read_mark
+           100       100    1000  read_speed
+           200       800    1000  (spare)
 
-        Controller sealer, 20% busy
-          offset  duration  period  name
-             250       200    1000  heat
-             450       800    1000  (spare)
+      Controller sealer, 20% busy
+        offset  duration  period  name
+           250       200    1000  heat
+           450       800    1000  (spare)
 
-        Controller drive, 30% busy
-          offset  duration  period  name
-             250       300    1000  move_jaw
-             550       700    1000  (spare)
+      Controller drive, 30% busy
+        offset  duration  period  name
+           250       300    1000  move_jaw
+           550       700    1000  (spare)
 
-        Network, 10% busy
-          offset  duration  period  name
-             200        50    1000  status
-             250        50    1000  unused
-             300       900    1000  (spare)
+      Network, 10% busy
+        offset  duration  period  name
+           200        50    1000  status
+           250        50    1000  unused
+           300       900    1000  (spare)
 
-        Chains
-          worst delay  deadline  margin  chain
-                  550       550       0  cut
-                  350       550     200  seal
+      Chains
+        worst delay  deadline  margin  chain
+                550       550       0  cut
+                350       550     200  seal
 
-        """,
-    }
-  })
+      """,
+  }
 }
 
 // Changes one byte of a valid plan, or cuts the plan off there.
@@ -391,7 +383,7 @@ test "a damaged plan gets an error or an answer" (position: u16, new_byte: u8?) 
   )
 }
 
-const running = """
+const running_plan = """
   controller infeed
   controller sealer
   task read_mark on infeed every 1000us takes 100us at 0us
@@ -406,17 +398,6 @@ const running = """
 
   """
 
-fn expect_change(old_plan: Str, plan: Str, expected: CommandResult, options: Str = "") {
-  scenarios.run(
-    main,
-    autostart: false,
-    files: [("running.plan", old_plan), ("machine.plan", plan)],
-    () => {
-      expect run_command("machine.plan --keep running.plan {options}") == expected
-    },
-  )
-}
-
 test "lists what's added and removed, and keeps the rest" with scenarios {
   plan = """
     controller infeed
@@ -430,7 +411,7 @@ test "lists what's added and removed, and keeps the rest" with scenarios {
     chain count within 500us: move_jaw -> count_packs
 
     """
-  expect_change(running, plan, CommandResult {
+  expect cycletable("machine.plan --keep running.plan", plan, running_plan) == CommandResult {
     stdout: """
       The cycle is 1000 us long. All times are in microseconds.
 
@@ -461,7 +442,7 @@ test "lists what's added and removed, and keeps the rest" with scenarios {
         removed log_jaw on sealer
 
       """,
-  })
+  }
 }
 
 test "a new period or controller makes a job both added and removed" with scenarios {
@@ -477,7 +458,7 @@ test "a new period or controller makes a job both added and removed" with scenar
     chain cut within 450us: read_mark -> mark -> move_jaw
 
     """
-  expect_change(running, plan, CommandResult {
+  expect cycletable("machine.plan --keep running.plan", plan, running_plan) == CommandResult {
     stdout: """
       The cycle is 1000 us long. All times are in microseconds.
 
@@ -513,7 +494,7 @@ test "a new period or controller makes a job both added and removed" with scenar
         removed mark on network
 
       """,
-  })
+  }
 }
 
 test "a message with a new sender is both added and removed" with scenarios {
@@ -535,7 +516,7 @@ test "a message with a new sender is both added and removed" with scenarios {
     chain watch within 3ms: check_jaw -> status -> check_film
 
     """
-  expect_change(old_plan, plan, CommandResult {
+  expect cycletable("machine.plan --keep running.plan", plan, old_plan) == CommandResult {
     stdout: """
       The cycle is 1000 us long. All times are in microseconds.
 
@@ -563,7 +544,7 @@ test "a message with a new sender is both added and removed" with scenarios {
         removed status on network
 
       """,
-  })
+  }
 }
 
 test "a message with a new sender may go anywhere, and that's no move" with scenarios {
@@ -586,7 +567,7 @@ test "a message with a new sender may go anywhere, and that's no move" with scen
     chain cut within 450us: read_mark -> mark -> move_jaw
 
     """
-  expect_change(old_plan, plan, CommandResult {
+  expect cycletable("machine.plan --keep running.plan", plan, old_plan) == CommandResult {
     stdout: """
       The cycle is 1000 us long. All times are in microseconds.
 
@@ -618,7 +599,7 @@ test "a message with a new sender may go anywhere, and that's no move" with scen
         removed mark on network
 
       """,
-  })
+  }
 }
 
 test "a message is kept with another feeding task, or if one plan has it in no chain"
@@ -649,7 +630,7 @@ test "a message is kept with another feeding task, or if one plan has it in no c
     chain watch within 2ms: move_jaw -> alarm -> read_mark
 
     """
-  expect_change(old_plan, plan, CommandResult {
+  expect cycletable("machine.plan --keep running.plan", plan, old_plan) == CommandResult {
     stdout: """
       The cycle is 1000 us long. All times are in microseconds.
 
@@ -679,7 +660,7 @@ test "a message is kept with another feeding task, or if one plan has it in no c
       Changes: 0 moved, 0 added, 0 removed, 6 kept
 
       """,
-  })
+  }
 }
 
 test "a conflict is the same with --keep" with scenarios {
@@ -694,7 +675,7 @@ test "a conflict is the same with --keep" with scenarios {
     chain cut within 450us: read_mark -> mark -> move_jaw
 
     """
-  expect_change(running, plan, CommandResult {
+  expect cycletable("machine.plan --keep running.plan", plan, running_plan) == CommandResult {
     exit_code: 1,
     stdout: """
       No table exists. These don't fit together:
@@ -710,38 +691,37 @@ test "a conflict is the same with --keep" with scenarios {
       The rest of the plan may have other conflicts.
 
       """,
-  })
+  }
 }
 
 test "a mistake in OLD names its file, and comes after one in PLAN" with scenarios {
-  with_tool(() => {
-    scenarios.write_file("running.plan", running.replace("50us at 100us", "50us"))
-    no_offset = "line 5: mark needs an at, as in the plan that --pin prints"
-    expect run_command("small.plan --keep running.plan") == error("running.plan: {no_offset}")
-    expect run_command("- --keep running.plan", input: small_plan.replace("1451us", "1us"))
-      == error("running.plan: {no_offset}")
-    expect run_command("- --keep running.plan", input: "controller")
-      == error("line 1: expected: controller NAME")
-    expect run_command("- --keep x", input: "") == error("the plan has no tasks or messages")
+  unpinned = running_plan.replace("50us at 100us", "50us")
+  no_offset = "line 5: mark needs an at, as in the plan that --pin prints"
+  expect cycletable("machine.plan --keep running.plan", small_plan, unpinned)
+    == error("running.plan: {no_offset}")
+  expect cycletable(
+    "- --keep running.plan",
+    running: unpinned,
+    input: small_plan.replace("1451us", "1us"),
+  ) == error("running.plan: {no_offset}")
+  expect cycletable("- --keep running.plan", running: unpinned, input: "controller")
+    == error("line 1: expected: controller NAME")
+  expect cycletable("- --keep x", input: "") == error("the plan has no tasks or messages")
 
-    expect run_command("small.plan --keep x") == error("\"x\": no such file or folder")
-    expect run_command("small.plan --keep -", input: "")
-      == error("standard input: the plan has no tasks or messages")
-    scenarios.write_file("latin1.plan", concat(["controller F", [u8(0xfc)], "ller"]))
-    expect run_command("small.plan --keep latin1.plan")
-      == error("latin1.plan: the plan has to be saved as UTF-8")
-    expect run_command("- --keep -", input: running)
-      == error("PLAN and OLD can't both be standard input")
-  })
+  expect cycletable("machine.plan --keep x", small_plan) == error("\"x\": no such file or folder")
+  expect cycletable("machine.plan --keep -", small_plan, input: "")
+    == error("standard input: the plan has no tasks or messages")
+  expect cycletable("machine.plan --keep running.plan", small_plan, latin1_plan())
+    == error("running.plan: the plan has to be saved as UTF-8")
+  expect cycletable("- --keep -", input: running_plan)
+    == error("PLAN and OLD can't both be standard input")
 }
 
 test "what's pinned with --keep can be the next OLD" with scenarios {
-  with_tool(() => {
-    pinned = run_command("small.plan --pin").stdout
-    unchanged = pinned + "# Changes: 0 moved, 0 added, 0 removed, 3 kept\n"
-    expect run_command("small.plan --keep - --pin", input: pinned).stdout == unchanged
-    expect run_command("small.plan --keep - --pin", input: unchanged).stdout == unchanged
-  })
+  pinned = cycletable("machine.plan --pin", small_plan).stdout
+  unchanged = pinned + "# Changes: 0 moved, 0 added, 0 removed, 3 kept\n"
+  expect cycletable("machine.plan --keep - --pin", small_plan, input: pinned).stdout == unchanged
+  expect cycletable("machine.plan --keep - --pin", small_plan, input: unchanged).stdout == unchanged
 }
 
 test "a longer sensor task starts sooner, and the rest of its chain stays" with scenarios {
@@ -756,7 +736,7 @@ test "a longer sensor task starts sooner, and the rest of its chain stays" with 
     chain cut within 460us: read_mark -> mark -> move_jaw
 
     """
-  expect_change(running, plan, CommandResult {
+  expect cycletable("machine.plan --keep running.plan", plan, running_plan) == CommandResult {
     stdout: """
       The cycle is 1000 us long. All times are in microseconds.
 
@@ -785,7 +765,7 @@ test "a longer sensor task starts sooner, and the rest of its chain stays" with 
         moved read_mark on infeed from 0 to 990
 
       """,
-  })
+  }
 }
 
 test "an at that differs from OLD is a move, and moves are listed in PLAN's order" with scenarios {
@@ -801,7 +781,7 @@ test "an at that differs from OLD is a move, and moves are listed in PLAN's orde
     chain log within 400us: move_jaw -> log_jaw
 
     """
-  expect_change(running, plan, CommandResult {
+  expect cycletable("machine.plan --keep running.plan", plan, running_plan) == CommandResult {
     stdout: """
       The cycle is 1000 us long. All times are in microseconds.
 
@@ -834,7 +814,7 @@ test "an at that differs from OLD is a move, and moves are listed in PLAN's orde
         moved move_jaw on sealer from 150 to 160
 
       """,
-  })
+  }
 }
 
 test "one small task moves to make way for a new one" with scenarios {
@@ -853,7 +833,7 @@ test "one small task moves to make way for a new one" with scenarios {
     task fold_flaps on motion every 1ms takes 400us
 
     """
-  expect_change(old_plan, plan, CommandResult {
+  expect cycletable("machine.plan --keep running.plan", plan, old_plan) == CommandResult {
     stdout: """
       The cycle is 1000 us long. All times are in microseconds.
 
@@ -871,7 +851,7 @@ test "one small task moves to make way for a new one" with scenarios {
         added fold_flaps on motion at 300
 
       """,
-  })
+  }
 }
 
 test "with --pin, the changes follow the plan as comments" with scenarios {
@@ -887,42 +867,37 @@ test "with --pin, the changes follow the plan as comments" with scenarios {
     chain count within 500us: move_jaw -> count_packs
 
     """
-  expect_change(
-    running,
-    plan,
-    CommandResult {
-      stdout: """
-        controller infeed
-        controller sealer
-        task read_mark on infeed every 1000us takes 110us at 990us
-        task read_tension on infeed every 1000us takes 100us at 400us
-        message mark every 1000us takes 50us at 100us
-        task move_jaw on sealer every 1000us takes 300us at 150us
-        task count_packs on sealer every 1000us takes 200us at 450us
-        # spare on network every 1000us takes 950us at 150us
-        # spare on infeed every 1000us takes 490us at 500us
-        # spare on sealer every 1000us takes 500us at 650us
-        chain cut within 460us: read_mark -> mark -> move_jaw
-        chain count within 500us: move_jaw -> count_packs
-        # Changes: 1 moved, 1 added, 1 removed, 3 kept
-        #   moved read_mark on infeed from 0 to 990
-        #   added count_packs on sealer at 450
-        #   removed log_jaw on sealer
+  expect cycletable("machine.plan --keep running.plan --pin", plan, running_plan) == CommandResult {
+    stdout: """
+      controller infeed
+      controller sealer
+      task read_mark on infeed every 1000us takes 110us at 990us
+      task read_tension on infeed every 1000us takes 100us at 400us
+      message mark every 1000us takes 50us at 100us
+      task move_jaw on sealer every 1000us takes 300us at 150us
+      task count_packs on sealer every 1000us takes 200us at 450us
+      # spare on network every 1000us takes 950us at 150us
+      # spare on infeed every 1000us takes 490us at 500us
+      # spare on sealer every 1000us takes 500us at 650us
+      chain cut within 460us: read_mark -> mark -> move_jaw
+      chain count within 500us: move_jaw -> count_packs
+      # Changes: 1 moved, 1 added, 1 removed, 3 kept
+      #   moved read_mark on infeed from 0 to 990
+      #   added count_packs on sealer at 450
+      #   removed log_jaw on sealer
 
-        """,
-    },
-    options: "--pin",
-  )
+      """,
+  }
 }
 
 // Has a tab for each space.
 fn run_list(rows: Str) -> CommandResult { CommandResult { stdout: rows.replace(" ", "\t") } }
 
-fn expect_runs(plan: Str, expected: CommandResult, options: Str = "") {
-  scenarios.run(main, autostart: false, files: [("machine.plan", plan)], () => {
-    expect run_command("machine.plan --runs {options}") == expected
-    expect run_command("- --runs {options}", input: plan) == expected
-  })
+// The result, which has to be the same for a plan in a file and on standard input.
+fn from_file_and_pipe(options: Str, plan: Str) -> CommandResult {
+  result = cycletable("machine.plan {options}", plan)
+  expect cycletable("- {options}", input: plan) == result
+  result
 }
 
 test "lists every run of the cycle, and the spare time around them" with scenarios {
@@ -936,7 +911,7 @@ test "lists every run of the cycle, and the spare time around them" with scenari
     chain cut within 450us: read_mark -> mark -> move_jaw
 
     """
-  expect_runs(plan, run_list("""
+  expect from_file_and_pipe("--runs", plan) == run_list("""
     cycle 2000
     place start duration name
     infeed 0 100 read_mark
@@ -956,7 +931,7 @@ test "lists every run of the cycle, and the spare time around them" with scenari
     network 1100 50 mark
     network 1150 850 (spare)
 
-    """))
+    """)
 }
 
 test "lists controllers in the plan's order, with no row that takes no time" with scenarios {
@@ -970,7 +945,7 @@ test "lists controllers in the plan's order, with no row that takes no time" wit
     message mark every 1ms takes 1us at 999us
 
     """
-  expect_runs(plan, run_list("""
+  expect from_file_and_pipe("--runs", plan) == run_list("""
     cycle 1000
     place start duration name
     sealer 0 300 move_jaw
@@ -982,7 +957,7 @@ test "lists controllers in the plan's order, with no row that takes no time" wit
     network 0 999 (spare)
     network 999 1 mark
 
-    """))
+    """)
 }
 
 test "an unused controller or network is one spare row" with scenarios {
@@ -993,7 +968,7 @@ test "an unused controller or network is one spare row" with scenarios {
     task prüfen on zuführung every 2ms takes 400us at 100us
 
     """
-  expect_runs(plan, run_list("""
+  expect from_file_and_pipe("--runs", plan) == run_list("""
     cycle 6000
     place start duration name
     reserve 0 6000 (spare)
@@ -1010,7 +985,7 @@ test "an unused controller or network is one spare row" with scenarios {
     zuführung 4500 1500 (spare)
     network 0 6000 (spare)
 
-    """))
+    """)
 }
 
 test "with --keep, lists the runs of the table that it gives" with scenarios {
@@ -1057,7 +1032,7 @@ test "with --keep, lists the runs of the table that it gives" with scenarios {
     network 1350 650 (spare)
 
     """)
-  expect_change(old_plan, plan, expected, options: "--runs")
+  expect cycletable("machine.plan --keep running.plan --runs", plan, old_plan) == expected
 }
 
 test "without a table, --runs changes nothing" with scenarios {
@@ -1067,7 +1042,7 @@ test "without a table, --runs changes nothing" with scenarios {
     task heat_jaws on sealer every 2ms takes 500us
 
     """
-  expect_runs(plan, CommandResult {
+  expect from_file_and_pipe("--runs", plan) == CommandResult {
     exit_code: 1,
     stdout: """
       No table exists. These don't fit together:
@@ -1080,7 +1055,7 @@ test "without a table, --runs changes nothing" with scenarios {
       The rest of the plan may have other conflicts.
 
       """,
-  })
+  }
 }
 
 test "refuses to list too many runs" with scenarios {
@@ -1091,7 +1066,8 @@ test "refuses to list too many runs" with scenarios {
     task save_counts on panel every 50s takes 5ms at 0us
 
     """
-  expect_runs(plan, error("too many runs: the cycle has over 1000000 of them"))
+  expect from_file_and_pipe("--runs", plan)
+    == error("too many runs: the cycle has over 1000000 of them")
 }
 
 test "a plan with too many runs and no table gets its usual answer" with scenarios {
@@ -1103,16 +1079,14 @@ test "a plan with too many runs and no table gets its usual answer" with scenari
     task slow on a every 1000000s takes 1us
     {more}
     """
-  with_tool(() => {
-    usual = run_command("-", input: plan)
-    expect usual.exit_code == exit_code and run_command("- --runs", input: plan) == usual
-  })
+  usual = cycletable("-", input: plan)
+  expect usual.exit_code == exit_code and cycletable("- --runs", input: plan) == usual
 }
 
 test "refuses --runs with --pin, whether or not there's a table" with scenarios {
   duration = each("300us", "2ms")
   plan = "controller sealer\ntask move_jaw on sealer every 1ms takes {duration} at 0us\n"
-  expect_runs(plan, error("--runs can't be used with --pin"), options: "--pin")
+  expect from_file_and_pipe("--runs --pin", plan) == error("--runs can't be used with --pin")
 }
 
 const pinned_packaging = """
@@ -1153,19 +1127,7 @@ const pinned_packaging = """
 
   """
 
-fn expect_answer(plan: Str, expected: CommandResult) {
-  with_tool(() => { expect run_command("-", input: plan) == expected })
-}
-
-fn overlapping(lines: Str) -> CommandResult {
-  listing = lines.lines().map(line => "  {line}\n").join("")
-  CommandResult {
-    exit_code: 1,
-    stdout: "No table exists. These don't fit together:\n\n{listing}\n"
-      + "Every choice of offsets makes two of them overlap.\n"
-      + "The rest of the plan may have other conflicts.\n",
-  }
-}
+const overlap = "Every choice of offsets makes two of them overlap.\n"
 
 test "nine tasks don't fit where a pinned plan has gaps for eight" with scenarios {
   logs = List.filled_by(9, n => "task log{n + 1} on motion every 20000us takes 400us\n")
@@ -1176,11 +1138,9 @@ test "nine tasks don't fit where a pinned plan has gaps for eight" with scenario
     task judge_weight on motion every 10000us takes 450us at 8556us
 
     """
-  with_tool(() => {
-    expect run_command("-", input: pinned_packaging + logs[..8].join("")).exit_code == 0
-    expect run_command("-", input: pinned_packaging + logs.join(""))
-      == overlapping(fixed + logs.join(""))
-  })
+  expect cycletable("-", input: pinned_packaging + logs[..8].join("")).exit_code == 0
+  expect cycletable("-", input: pinned_packaging + logs.join(""))
+    == no_table(fixed + logs.join(""), overlap)
 }
 
 test "eleven tasks don't fit in ten gaps that hold one each" with scenarios {
@@ -1191,7 +1151,7 @@ test "eleven tasks don't fit in ten gaps that hold one each" with scenarios {
 
     """
   plan = fixed + List.filled_by(11, n => "task t{n} on a every 10000us takes 500us\n").join("")
-  expect_answer(plan, overlapping(plan))
+  expect cycletable("-", input: plan) == no_table(plan, overlap)
 }
 
 test "a slower fixed message takes its gap from every period of faster ones" with scenarios {
@@ -1201,10 +1161,8 @@ test "a slower fixed message takes its gap from every period of faster ones" wit
 
     """
   images = List.filled_by(12, n => "message image{n + 1} every 5000us takes 400us\n").join("")
-  expect_answer(
-    "controller camera\ntask look on camera every 5ms takes 1ms at 0us\n" + fixed + images,
-    overlapping(fixed + images),
-  )
+  plan = "controller camera\ntask look on camera every 5ms takes 1ms at 0us\n" + fixed + images
+  expect cycletable("-", input: plan) == no_table(fixed + images, overlap)
 }
 
 const with_slow_log = """
@@ -1237,7 +1195,7 @@ const slow_chain = """
   """
 
 test "a slow chain is told its deadline, without the slow task that plays no part" with scenarios {
-  expect_answer(with_slow_log + slow_chain, CommandResult {
+  expect cycletable("-", input: with_slow_log + slow_chain) == CommandResult {
     exit_code: 1,
     stdout: """
       No table exists. These don't fit together:
@@ -1262,18 +1220,14 @@ test "a slow chain is told its deadline, without the slow task that plays no par
       The rest of the plan may have other conflicts.
 
       """,
-  })
+  }
 }
 
 test "one move for a slow chain is known to be the fewest" with scenarios {
   unpinned = with_slow_log.lines().map(line => "{line.cut_text(" at ").0}\n").join("")
-  with_tool(() => {
-    scenarios.write_file("running.plan", with_slow_log)
-    result = run_command("- --keep running.plan", input: unpinned + slow_chain)
-    expect result.exit_code == 0
-      and result.stdout.contains("\nChanges: 1 moved, 5 added, 0 removed")
-    expect not result.stdout.contains("Fewer moves")
-  })
+  result = cycletable("- --keep running.plan", running: with_slow_log, input: unpinned + slow_chain)
+  expect result.exit_code == 0 and result.stdout.contains("\nChanges: 1 moved, 5 added, 0 removed")
+  expect not result.stdout.contains("Fewer moves")
 }
 
 test "a spare row fills its gap, in the table and in the pinned plan" with scenarios {
@@ -1283,10 +1237,8 @@ test "a spare row fills its gap, in the table and in the pinned plan" with scena
     task t1 on a every 10ms takes 50us at 1750us
     task t2 on a every 1ms takes 50us at 950us
     """
-  with_tool(() => {
-    expect run_command("-", input: plan).stdout.contains("7600       350   10000  (spare)")
-    expect run_command("- --pin", input: plan).stdout.contains("10000us takes 350us at 7600us")
-  })
+  expect cycletable("-", input: plan).stdout.contains("7600       350   10000  (spare)")
+  expect cycletable("- --pin", input: plan).stdout.contains("10000us takes 350us at 7600us")
 }
 
 test "a slower spare row fills what the faster one leaves" with scenarios {
@@ -1297,7 +1249,7 @@ test "a slower spare row fills what the faster one leaves" with scenarios {
     task count_packs on sealer every 2ms takes 50us at 1330us
 
     """
-  expect_answer(plan, CommandResult {
+  expect cycletable("-", input: plan) == CommandResult {
     stdout: """
       The cycle is 2000 us long. All times are in microseconds.
 
@@ -1312,5 +1264,5 @@ test "a slower spare row fills what the faster one leaves" with scenarios {
       Network, unused
 
       """,
-  })
+  }
 }
