@@ -283,6 +283,36 @@ test "a message is kept with another feeding task, or if one plan has it in no c
   }
 }
 
+test "accents match however they're typed, and what's removed is spelled as in OLD" with scenarios {
+  old_plan = """
+    controller zufu\u{308}hrung
+    task pru\u{308}fen on zufu\u{308}hrung every 1000us takes 100us at 400us
+    task wiegen on zufu\u{308}hrung every 1000us takes 100us at 450us
+
+    """
+  plan = """
+    controller zuführung
+    task prüfen on zuführung every 1ms takes 150us
+
+    """
+  expect cycletable("machine.plan --keep -", plan, input: old_plan) == CommandResult {
+    stdout: """
+      The cycle is 1000 us long. All times are in microseconds.
+
+      Controller zuführung, 15% busy
+        offset  duration  period  name
+           400       150    1000  prüfen
+           550       850    1000  (spare)
+
+      Network, unused
+
+      Changes: 0 moved, 0 added, 1 removed, 1 kept
+        removed wiegen on zufu\u{308}hrung
+
+      """,
+  }
+}
+
 test "a longer sensor task starts sooner, and the rest of its chain stays" with scenarios {
   plan = """
     controller infeed

@@ -16,6 +16,12 @@ test "reports input that it can't use" with scenarios {
   expect cycletable("--help").stdout.contains("message NAME every")
 }
 
+test "refuses a time with a point in it" with scenarios {
+  plan = "controller sealer\ntask move_jaw on sealer every 2ms takes 1.500ms\n"
+  expect cycletable("machine.plan", plan)
+    == error("line 2: 1.500ms isn't a time: write a whole number and a unit, as in 250us or 2ms")
+}
+
 test "refuses a message that two controllers send, in two chains or in one" with scenarios {
   command = each("-", "- --pin")
   expect cycletable(command, input: """

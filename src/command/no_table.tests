@@ -24,6 +24,43 @@ test "says why tasks are too crowded" with scenarios {
     .contains("m takes longer than its period")
 }
 
+test "says how many runs the gaps between faster tasks hold" with scenarios {
+  plan = """
+    controller infeed
+    controller sealer
+    task read_mark on infeed every 1ms takes 100us
+    task move_jaw on sealer every 1ms takes 100us
+    task heat1 on sealer every 3ms takes 500us
+    task heat2 on sealer every 3ms takes 500us
+    task heat3 on sealer every 3ms takes 500us
+    task heat4 on sealer every 3ms takes 500us
+
+    """
+  lines = """
+    controller sealer
+    task move_jaw on sealer every 1000us takes 100us
+    task heat1 on sealer every 3000us takes 500us
+    task heat2 on sealer every 3000us takes 500us
+    task heat3 on sealer every 3000us takes 500us
+    task heat4 on sealer every 3000us takes 500us
+
+    """
+  reason = "The slower ones run 4 times in 3000 us, "
+    + "but the gaps between the faster ones only hold 3 of those runs.\n"
+  expect cycletable("machine.plan", plan) == no_table(lines, reason)
+}
+
+test "a job that's longer than its period is a conflict, also with --pin" with scenarios {
+  plan = """
+    controller camera
+    task look on camera every 1ms takes 1ms
+    message image every 1ms takes 1001us
+
+    """
+  expect cycletable("machine.plan --pin", plan)
+    == no_table("message image every 1000us takes 1001us", "image takes longer than its period.\n")
+}
+
 test "prints what doesn't fit together" with scenarios {
   expect cycletable("-", input: small_plan.replace("1451us", "1450us")) == CommandResult {
     exit_code: 1,
@@ -206,4 +243,24 @@ test "says so if a chain would take too long to check, unless its periods clash"
   result = cycletable("-", input: plan)
   expect result.exit_code == 3 and result.stdout.contains("Chain c has 500000000000 readings")
   expect cycletable("-", input: plan.replace("1000000s", "999999999999us")).exit_code == 1
+}
+
+test "names the chain that has too many readings, and says what to do" with scenarios {
+  plan = """
+    controller infeed
+    controller panel
+    task count_packs on infeed every 1ms takes 20us
+    message total every 99991us takes 20us
+    task show_total on panel every 99989us takes 50us
+    chain display within 1s: count_packs -> total -> show_total
+
+    """
+  expect cycletable("machine.plan", plan) == CommandResult {
+    exit_code: 3,
+    stdout: """
+      No table was tried. Chain display has 9998000099 readings to check before it repeats.
+      Choose periods that divide each other, or a higher --effort.
+
+      """,
+  }
 }

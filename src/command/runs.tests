@@ -46,6 +46,28 @@ test "lists every run of the cycle, and the spare time around them" with scenari
     """)
 }
 
+test "a place's rows begin where its run from the cycle before ends" with scenarios {
+  plan = """
+    controller sealer
+    task move_jaw on sealer every 1ms takes 300us at 900us
+    task heat_jaws on sealer every 2ms takes 100us at 200us
+    message mark every 2ms takes 50us at 1980us
+
+    """
+  expect from_file_and_pipe("--runs", plan) == run_list("""
+    cycle 2000
+    place start duration name
+    sealer 200 100 heat_jaws
+    sealer 300 600 (spare)
+    sealer 900 300 move_jaw
+    sealer 1200 700 (spare)
+    sealer 1900 300 move_jaw
+    network 30 1950 (spare)
+    network 1980 50 mark
+
+    """)
+}
+
 test "lists controllers in the plan's order, with no row that takes no time" with scenarios {
   plan = """
     controller sealer

@@ -82,6 +82,38 @@ test "a message may have several tasks that feed it, several readers or no chain
   }
 }
 
+test "a chain may return to its first task, and how busy a place is rounds up" with scenarios {
+  plan = """
+    controller motion
+    controller reserve
+    task follow_cam on motion every 1ms takes 101us at 0us
+    task correct_cut on motion every 2ms takes 200us at 101us
+    chain loop within 3ms: follow_cam -> correct_cut -> follow_cam
+
+    """
+  expect cycletable("machine.plan", plan) == CommandResult {
+    stdout: """
+      The cycle is 2000 us long. All times are in microseconds.
+
+      Controller motion, 21% busy
+        offset  duration  period  name
+             0       101    1000  follow_cam
+           101       200    2000  correct_cut
+           301       699    1000  (spare)
+          1101       200    2000  (spare)
+
+      Controller reserve, unused
+
+      Network, unused
+
+      Chains
+        worst delay  deadline  margin  chain
+               2101      3000     899  loop
+
+      """,
+  }
+}
+
 test "nine axes that fit in just one order get their table" with scenarios {
   plan = "controller main\ntask encoder on main every 4ms takes 100us at 0us\n"
     + for_each_axis(9, n => "task axis{n} on main every 4ms takes 100us\n")
@@ -223,4 +255,27 @@ test "pins a table, and a task can then be added in a spare slot" with scenarios
     "- --pin",
     input: pinned + "task heat on sealer every 2ms takes 1700us",
   ).exit_code == 1
+}
+
+test "a pinned plan keeps an unused controller, but no comment or CR LF" with scenarios {
+  plan = """
+    # The jaws follow their sensor at once.
+    controller reserve
+    controller sealer
+    task read_heat on sealer every 1ms takes 100µs at 950us  # ends in the next cycle
+    task heat_jaws on sealer every 1ms takes 250us
+    chain heat within 350us: read_heat->heat_jaws
+
+    """
+  expect cycletable("machine.plan --pin", plan.replace("\n", "\r\n")) == CommandResult {
+    stdout: """
+      controller reserve
+      controller sealer
+      task read_heat on sealer every 1000us takes 100us at 950us
+      task heat_jaws on sealer every 1000us takes 250us at 50us
+      # spare on sealer every 1000us takes 650us at 300us
+      chain heat within 350us: read_heat -> heat_jaws
+
+      """,
+  }
 }
