@@ -5,6 +5,9 @@ pub data Budget { left: Int }
 
 pub fn Budget.spend(edit self, steps: Int) { @left -= steps }
 
+// Any steps that were overspent come out of the new ones.
+pub fn Budget.add(edit self, steps: Int) { @left += steps }
+
 pub fn Budget.is_spent(self) -> Bool { @left <= 0 }
 
 // Gives `work` at most this many of the steps, and pays for those that it takes.

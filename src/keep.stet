@@ -14,42 +14,69 @@ pub data Best {
   fewest: Int,  // No table moves fewer jobs than this.
 }
 
-// `known` is any table for the plan, if one has been found. The result is then never none.
-//
-// Two searches take turns that grow longer. One rules out one number of moves after another, and
-// so ends with the fewest. The other improves on the best table so far, in case that takes too
-// long. The `reserve` is added to the budget if that runs out while a few moves may be enough.
+// `known` is any table for the plan, if one has been found. The result is then never none. The
+// `extra_steps` are only used if the budget runs out while a few moves may be enough.
 pub fn best_table(
   plan: Plan,
   homes: [Offset?],
   known: List<Offset>?,
   edit budget: Budget,
-  reserve: Int = 0,
+  extra_steps: Int = 0,
 ) -> Best? {
   claim if result is some(best) { moves.needs_moves(plan, homes, best.fewest) }
   claim if known is not none { result is not none }
 
-  forced = moves.forced(plan, homes)
-  var clashes = Clashes(plan, homes), fewest = forced.size, best = known
-  var turn = 1000 * plan.jobs.size, quick = Repair.with_homes(plan, homes), unused = reserve
-  while not budget.is_spent() and fewest < moves.count_or_worst(homes, best) {
-    invariant fewest >= forced.size and moves.needs_moves(plan, homes, fewest)
-    invariant if known is not none { best is not none }
-
-    match budget.lend(
-      2 * turn,
-      (edit part) => clashes.search(forced, fewest - forced.size, edit part),
-    ) {
-      :fits(offsets) => best = offsets
-      :too_few => fewest += 1
-      :unknown => {
-        budget.lend(turn, (edit part) => quick.improve(edit best, edit part))
-        turn += turn / 2
-      }
-    }
-
-    if budget.is_spent() and fewest <= few_moves { budget.left += replace(edit unused, 0) }
+  var search = Search(plan, homes, known)
+  search.run(edit budget)
+  if budget.is_spent() and search.fewest <= few_moves {
+    budget.add(extra_steps)
+    search.run(edit budget)
   }
 
-  Best { offsets: quick.put_back(try best, edit budget), fewest }
+  Best { offsets: search.quick.put_back(try search.best, edit budget), fewest: search.fewest }
+}
+
+// Two searches take turns that grow longer. `clashes` rules out one number of moves after another,
+// and so ends with the fewest. `quick` improves on the best table, in case that takes too long.
+type Search {
+  clashes: Clashes,
+  quick: Repair,
+  forced: Set<Size>,
+  best: List<Offset>?,
+  fewest: Int,
+  turn: Int,
+}
+  claim moves.are_forced(@forced, @clashes.plan, @clashes.homes)
+  claim @fewest >= @forced.size and moves.needs_moves(@clashes.plan, @clashes.homes, @fewest)
+
+fn Search.new(plan: Plan, homes: [Offset?], known: List<Offset>?) -> Search {
+  forced = moves.forced(plan, homes)
+  Search {
+    clashes: Clashes(plan, homes),
+    quick: Repair.with_homes(plan, homes),
+    forced,
+    best: known,
+    fewest: forced.size,
+    turn: 1000 * plan.jobs.size,
+  }
+}
+
+// Ends once the best table has the fewest moves. If the budget runs out, a later call carries on.
+fn Search.run(edit self, edit budget: Budget) {
+  claim @clashes.plan == old @clashes.plan and @clashes.homes == old @clashes.homes
+  claim if old @best is not none { @best is not none }
+
+  while not budget.is_spent() and @fewest < moves.count_or_worst(@clashes.homes, @best) {
+    match budget.lend(
+      2 * @turn,
+      (edit part) => @clashes.search(@forced, @fewest - @forced.size, edit part),
+    ) {
+      :fits(offsets) => @best = offsets
+      :too_few => @fewest += 1
+      :unknown => {
+        budget.lend(@turn, (edit part) => @quick.improve(edit @best, edit part))
+        @turn += @turn / 2
+      }
+    }
+  }
 }

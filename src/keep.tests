@@ -89,7 +89,7 @@ test "slow jobs don't cost a new chain the fewest moves, if three are enough" {
   expect with_moves > 0
 }
 
-test "the reserve is only drawn on while three moves may be enough" {
+test "the extra steps are only used while three moves may be enough" {
   // Each pair of messages has one home, and the first few are fixed away from theirs.
   (forced, fewest) = each((0, 3), (3, 6), (4, 4))
   var plan = samples.messages(List.filled(forced + 6, (1000, 10)))
@@ -99,5 +99,5 @@ test "the reserve is only drawn on while three moves may be enough" {
   for job in 0..forced { plan.jobs[job].fixed = known[job] }
 
   var budget = Budget { left: 1 }
-  expect best_table(plan, homes, known, edit budget, reserve: 10_000_000)?.fewest == fewest
+  expect best_table(plan, homes, known, edit budget, extra_steps: 10_000_000)?.fewest == fewest
 }

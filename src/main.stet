@@ -2,11 +2,12 @@
 import cli
 import io
 import system
+import ./effort { Effort }
 import ./parse
 import ./plan { Plan }
 import ./report
 import ./runs { max_runs }
-import ./solve { Answer, Effort }
+import ./solve { Answer }
 
 // Gives each task and message in PLAN a fixed offset in a repeating cycle, so that every chain
 // meets its deadline. PLAN is a file, or - for standard input, with lines like these:

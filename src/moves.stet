@@ -52,24 +52,24 @@ pub fn count_or_worst(homes: [Offset?], table: List<Offset>?) -> Int {
   if table is some(offsets) { moved(homes, offsets).size } else { homes.size + 1 }
 }
 
-// The jobs whose `at` isn't their home.
-pub fn forced(plan: Plan, homes: [Offset?]) -> Set<Size> {
-  claim every slots: List<Slot> {
+// Every table moves all of these jobs.
+pub spec fn are_forced(jobs: Set<Size>, plan: Plan, homes: [Offset?]) -> Bool {
+  every slots: List<Slot> {
     if is_table(plan, slots) {
       moves_besides(Set(), homes, slots, homes.size)
-        >= result.size + moves_besides(result, homes, slots, homes.size)
+        >= jobs.size + moves_besides(jobs, homes, slots, homes.size)
     }
   }
+}
+
+// The jobs whose `at` isn't their home.
+pub fn forced(plan: Plan, homes: [Offset?]) -> Set<Size> {
+  claim are_forced(result, plan, homes)
 
   var found = Set<Size>()
   for index, job in plan.jobs {
     invariant every earlier in found { earlier < index }
-    invariant every slots: List<Slot> {
-      if is_table(plan, slots) {
-        moves_besides(Set(), homes, slots, homes.size)
-          >= found.size + moves_besides(found, homes, slots, homes.size)
-      }
-    }
+    invariant are_forced(found, plan, homes)
 
     if homes[index] is some(home) and job.fixed is some(at) and at != home {
       spec before = found

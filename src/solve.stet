@@ -3,20 +3,17 @@ import ./budget { Budget }
 import ./changes { Changes, none_moves_fewer }
 import ./conflict { Conflict }
 import ./crowding
+import ./effort { Effort, Shares }
 import ./inclusion { includes }
 import ./keep
 import ./moves
 import ./plan { Chain, Plan }
 import ./repair { Repair }
 import ./room
-import ./search
+import ./search { Verdict }
 import ./timetable { Timetable, has_no_table, is_table }
 import ./timing { Offset, Slot }
 
-// Each unit is roughly a second's work.
-pub type Effort = Int where 1 <= it <= 1_000_000
-
-const steps_per_effort = 200_000_000
 const suspects_shown = 10
 
 pub type Answer =
@@ -50,52 +47,74 @@ pub fn solve(plan: Plan, effort: Effort, running: Plan? = none) -> Answer uses n
   // A conflict is made of the plan's own lines, and so the plan has no table either.
   claim if result is :conflict(found) { includes(plan, found.part) and has_no_table(plan) }
 
-  var budget = Budget { left: effort * steps_per_effort }
-  for chain in plan.chains {
-    readings = reading_count(plan, chain)
-    if readings > budget.left / chain.steps.size {
-      // Such odd periods often clash outright, and the search says so before it follows a reading.
-      if crowding.find(plan) is not none { break }
-      return :too_many_readings(chain.name, readings)
-    }
+  shares = Shares(effort)
+  var budget = Budget { left: shares.search }
 
-    budget.spend(readings * chain.steps.size)
+  // Periods that give so many readings often clash outright, and the search says so at once.
+  if pay_for_readings(plan, edit budget) is some(chain) and crowding.find(plan) is none {
+    return :too_many_readings(chain.name, reading_count(plan, chain))
   }
 
-  // Once the answer is known, making it more useful gets a smaller budget of its own.
-  var polish = Budget { left: effort * steps_per_effort / 4 }
   verdict = search.decide(plan, edit budget)
   if running is some(old_plan) and verdict is not :impossible(_) {
     known = if verdict is :fits(offsets) { offsets } else { none }
-    reserve = replace(edit budget.left, effort * steps_per_effort / 2)
-    if change_over(old_plan, plan, known, edit budget, polish, reserve) is some(answer) {
+    if change_over(old_plan, plan, known, shares, left_over: budget.left) is some(answer) {
       return answer
     }
   }
 
+  answer_for(plan, verdict, shares)
+}
+
+// Sets aside the steps that a table's check will take. Returns the first chain for which too few
+// are left.
+fn pay_for_readings(plan: Plan, edit budget: Budget) -> Chain? {
+  for chain in plan.chains {
+    readings = reading_count(plan, chain)
+    if readings > budget.left / chain.steps.size { return chain }
+
+    budget.spend(readings * chain.steps.size)
+  }
+
+  none
+}
+
+// How many readings the final check has to follow before the chain's timing repeats.
+fn reading_count(plan: Plan, chain: Chain) -> Int {
+  plan.cycle_of(chain.steps) / plan.jobs[chain.steps[0]].period
+}
+
+// The answer if there are no old offsets to keep.
+fn answer_for(plan: Plan, verdict: Verdict, shares: Shares) -> Answer {
+  proved require if verdict is :impossible(part) { has_no_table(part) }
+
   match verdict {
-    :fits(offsets) => :table(with_room(plan, plan, offsets, polish))
-    :impossible(part) => :conflict(conflict.explain(plan, part, edit polish))
+    :fits(offsets) => :table(with_room(plan, plan, offsets, shares.room))
+    :impossible(part) => {
+      var budget = Budget { left: shares.conflict }
+      :conflict(conflict.explain(plan, part, edit budget))
+    }
     :unknown(hardest_first) =>
       :undecided(plan.only(hardest_first.first_items(suspects_shown).sorted()))
   }
 }
 
-// Returns none if no table was `known`, and the old offsets don't lead to one either.
+// Returns none if no table was `known`, and the old offsets don't lead to one either. `left_over`
+// is what the search for a table didn't use of its share.
 fn change_over(
   running: Plan,
   plan: Plan,
   known: List<Offset>?,
-  edit budget: Budget,
-  polish: Budget,
-  reserve: Int = 0,
+  shares: Shares,
+  left_over: Int,
 ) -> Answer? {
   claim if known is not none { result is some(:changed(_, _, _)) }
 
   homes = changes.homes(plan, running)
-  best = try keep.best_table(plan, homes, known, edit budget, reserve)
+  var budget = Budget { left: shares.moves }
+  best = try keep.best_table(plan, homes, known, edit budget, extra_steps: left_over)
   held = moves.held_at_home(plan, homes, job => homes[job] == best.offsets[job])
-  var table = with_room(plan, held, best.offsets, polish)
+  var table = with_room(plan, held, best.offsets, shares.room)
 
   // Making room may have cleared a moved job's home. It then goes back, and the rest stay put.
   roomy = table.slots[..plan.jobs.size].map(slot => slot.offset)
@@ -103,7 +122,7 @@ fn change_over(
   settled = quick.put_back(roomy, edit budget)
   if settled != roomy {
     all_held = moves.held_at_home(plan, settled.map(offset => some(offset)), _ => true)
-    table = with_room(plan, all_held, settled, polish)
+    table = with_room(plan, all_held, settled, shares.room)
   }
 
   prove every slots: List<Slot> {
@@ -119,14 +138,9 @@ fn change_over(
 }
 
 // `held` is the plan with any further jobs fixed that mustn't move to make room.
-fn with_room(plan: Plan, held: Plan, offsets: [Offset], polish: Budget) -> Timetable {
-  var budget = copy polish
+fn with_room(plan: Plan, held: Plan, offsets: [Offset], steps: Int) -> Timetable {
+  var budget = Budget { left: steps }
   (spares, moved) = room.make(held, offsets, edit budget)
   roomy = Plan { ..plan, jobs: plan.jobs + spares }
   timetable.check(roomy, moved) catch flaw { panic("the search made a bad table: {flaw}") }
-}
-
-// How many readings the final check has to follow before the chain's timing repeats.
-fn reading_count(plan: Plan, chain: Chain) -> Int {
-  plan.cycle_of(chain.steps) / plan.jobs[chain.steps[0]].period
 }

@@ -204,14 +204,9 @@ test "with no effort to spare, nothing is moved that could go back, even after m
     var budget = Budget { left: 10_000_000 }
     :fits(known) = search.decide(plan, edit budget) else continue
 
-    budget.left = 0
-    some(:changed(table, found, is_fewest)) = change_over(
-      running,
-      plan,
-      known,
-      edit budget,
-      Budget { left: 1_000_000 },
-    ) else panic("a table was known")
+    shares = Shares { search: 0, moves: 0, conflict: 0, room: 1_000_000 }
+    some(:changed(table, found, is_fewest)) =
+      change_over(running, plan, known, shares, left_over: 0) else panic("a table was known")
     homes = model.homes(plan, running)
     expect not model.has_needless_move(plan, homes, table.slots[..plan.jobs.size])
     if is_fewest {
