@@ -5,26 +5,27 @@ part proofs/additions
 
 import ./budget { Budget }
 import ./delay { next_start }
-import ./exhaustive { Finding }
+import ./exhaustive
 import ./gaps { Gaps, is_clear }
 import ./plan { Job, Plan }
 import ./timetable { has_no_table, is_table }
 import ./timing { Offset, Slot, never_overlap, start_of }
+import ./verdict { Verdict }
 
 // For any other kind of plan, the result is unknown.
-pub fn fill_gaps(plan: Plan, edit budget: Budget) -> Finding {
+pub fn fill_gaps(plan: Plan, edit budget: Budget) -> Verdict {
   claim if result is :impossible(part) { has_no_table(part) }
 
   added = plan.all_jobs().filter(job => plan.jobs[job].fixed is none)
-  like = plan.jobs[added.first() else return :unknown]
-  if not added.all(job => are_alike(plan.jobs[job], like)) { return :unknown }
+  like = plan.jobs[added.first() else return :unknown([])]
+  if not added.all(job => are_alike(plan.jobs[job], like)) { return :unknown([]) }
 
   place = Plan {
     resources: plan.resources,
     jobs: plan.jobs.filter(job => job.resource == like.resource),
   }
 
-  if place.jobs.size == added.size { return :unknown }
+  if place.jobs.size == added.size { return :unknown([]) }
 
   starts = packed(place, like, edit budget) else return :impossible(place)
   var filled = plan
@@ -33,8 +34,8 @@ pub fn fill_gaps(plan: Plan, edit budget: Budget) -> Finding {
   }
 
   // The added jobs may be in chains, and the fixed ones may break a rule themselves.
-  finding = exhaustive.search(filled, filled.all_jobs(), edit budget)
-  if finding is :fits(_) { finding } else { :unknown }
+  verdict = exhaustive.search(filled, filled.all_jobs(), edit budget)
+  if verdict is :fits(_) { verdict } else { :unknown([]) }
 }
 
 fn are_alike(a: Job, b: Job) -> Bool {

@@ -24,7 +24,7 @@ test "agrees with trying every table, or says that it doesn't know" {
         expect not model.has_table(plan) and not model.has_table(part)
         conflicts += 1
       }
-      :unknown => {}
+      :unknown(_) => {}
     }
   }
 

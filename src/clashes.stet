@@ -3,13 +3,14 @@
 // Clashes are found by trying to move only some jobs. Each try that fails gives a new one, which
 // rules out every other try that would leave all of its jobs at home.
 import ./budget { Budget }
-import ./exhaustive { Finding }
+import ./exhaustive
 import ./inclusion { includes }
 import ./moves { is_moved, moves_besides }
 import ./plan { Plan }
 import ./search
 import ./timetable { has_no_table, is_table }
 import ./timing { Offset, Slot }
+import ./verdict { Verdict }
 import ./windows
 
 // Setting a search up copies the plan a few times, which takes as long as this many comparisons.
@@ -188,9 +189,9 @@ fn Clashes.need_more_than(
 fn Clashes.try_moving(edit self, free: Set<Size>, edit budget: Budget) -> Outcome {
   budget.spend(steps_per_job * @plan.jobs.size)
   held = moves.held_at_home(@plan, @homes, job => not free.has(job))
-  match decide(held, @homes, edit budget) {
+  match search_held(held, @homes, edit budget) {
     :fits(offsets) => :fits(offsets)
-    :unknown => :unknown
+    :unknown(_) => :unknown
     :impossible(part) => {
       @known.push(clash_in(part, @plan, @homes, free))
       :too_few
@@ -222,7 +223,8 @@ fn clash_in(part: Plan, plan: Plan, homes: [Offset?], free: Set<Size>) -> Set<Si
   clash
 }
 
-fn decide(held: Plan, homes: [Offset?], edit budget: Budget) -> Finding {
+// Few jobs are left to place, so the searches that suit that go first.
+fn search_held(held: Plan, homes: [Offset?], edit budget: Budget) -> Verdict {
   claim if result is :impossible(part) { has_no_table(part) }
 
   // The added jobs are the likeliest not to fit. Fast and long jobs are in their way most often, so
@@ -230,15 +232,11 @@ fn decide(held: Plan, homes: [Offset?], edit budget: Budget) -> Finding {
   order = held.all_jobs()
     .sorted_by(job => (homes[job] is not none, held.jobs[job].period, -held.jobs[job].duration))
   in_window = budget.lend(budget.left / 2, (edit share) => windows.search(held, order, edit share))
-  if in_window is not :unknown { return in_window }
+  if in_window is not :unknown(_) { return in_window }
 
   steps = quick_steps + held.jobs.size * held.jobs.size
-  finding = budget.lend(steps, (edit share) => exhaustive.search(held, order, edit share))
-  if finding is not :unknown { return finding }
+  verdict = budget.lend(steps, (edit share) => exhaustive.search(held, order, edit share))
+  if verdict is not :unknown(_) { return verdict }
 
-  match search.decide(held, edit budget) {
-    :fits(offsets) => :fits(offsets)
-    :impossible(part) => :impossible(part)
-    :unknown(_) => :unknown
-  }
+  search.decide(held, edit budget)
 }

@@ -9,19 +9,15 @@ import ./plan { Plan }
 import ./push { to_clear }
 import ./timetable { has_no_table }
 import ./timing { Length, Offset }
+import ./verdict { Verdict }
 
 // A choice allocates several lists, so it takes about as long as this many comparisons.
 const steps_per_choice = 60
 
-pub type Finding =
-  | fits(List<Offset>)
-  | impossible(Plan)  // A part of the plan that has no table.
-  | unknown
-
 // Jobs that come early in `order` are settled first, so put the likeliest conflict there.
 //
 // With a `window`, slower jobs slide. Offsets that fit may then overlap other slow jobs.
-pub fn search(plan: Plan, order: [Size], edit budget: Budget, window: Length? = none) -> Finding {
+pub fn search(plan: Plan, order: [Size], edit budget: Budget, window: Length? = none) -> Verdict {
   require order.size == plan.jobs.size
   claim if result is :impossible(part) { has_no_table(part) }
 
@@ -46,7 +42,7 @@ pub fn search(plan: Plan, order: [Size], edit budget: Budget, window: Length? = 
     }
   }
 
-  :unknown
+  :unknown([])
 }
 
 type Checkpoint { changes: Size, settled: Size }

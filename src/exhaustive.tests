@@ -3,7 +3,7 @@ import ./model
 import ./parse { parse }
 import ./samples
 
-fn search_in_order(plan: Plan, steps: Int) -> Finding {
+fn search_in_order(plan: Plan, steps: Int) -> Verdict {
   var budget = Budget { left: steps }
   search(plan, plan.all_jobs(), edit budget)
 }
@@ -27,7 +27,7 @@ test "agrees with trying every table, in any order" {
         expect not model.has_table(plan) and not model.has_table(part)
         conflicts += 1
       }
-      :unknown => expect false
+      :unknown(_) => expect false
     }
   }
 
@@ -45,5 +45,5 @@ test "uses the end of the cycle when nothing else is free" {
 test "says that it doesn't know when its budget runs out" {
   var text = ""
   for index in 0..20 { text += "message m{index} every 100us takes 6us\n" }
-  expect search_in_order(parse(text), 100_000) == :unknown
+  expect search_in_order(parse(text), 100_000) == :unknown([])
 }

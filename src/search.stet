@@ -9,12 +9,10 @@ import ./queue { Queue }
 import ./repair { Repair }
 import ./timetable { has_no_table }
 import ./timing { Offset }
+import ./verdict { Verdict }
 import ./windows
 
-pub type Verdict =
-  | fits(List<Offset>)
-  | impossible(Plan)                    // A part of the plan that has no table.
-  | unknown(hardest_first: List<Size>)  // Just the jobs that have proved hard, if any have.
+const first_turn = 10_000
 
 pub fn decide(plan: Plan, edit budget: Budget) -> Verdict {
   claim if result is :impossible(part) { has_no_table(part) }
@@ -25,65 +23,74 @@ pub fn decide(plan: Plan, edit budget: Budget) -> Verdict {
   alternate(plan, queue.all_in(plan), edit budget)
 }
 
+// The searches that follow the quick one in each round. It and the exhaustive one take long over
+// like additions, slow jobs among fast ones and queues, so those have searches of their own.
+type Method = exhaustive | additions | windows | queues
+
 // The searches take turns that grow longer. The quick one shows where the trouble is, and the
-// exhaustive one starts there. Both take long over like additions, slow jobs among fast ones and
-// queues, so those get turns of their own.
+// others start there.
 fn alternate(plan: Plan, queues: [Queue], edit budget: Budget) -> Verdict {
   claim if result is :impossible(part) { has_no_table(part) }
 
-  long_queues = queues.filter(each => each.is_long())
-  var quick = Repair(plan), turn = 10_000, rng = random.new(1)
+  var quick = Repair(plan), turn = first_turn, rng = random.new(1)
   while not budget.is_spent() {
     if budget.lend(turn, (edit part) => quick.run(edit part)) is some(offsets) {
       return :fits(offsets)
     }
 
     order = quick.hardest_first()
-    match budget.lend(turn / 4, (edit part) => exhaustive.search(plan, order, edit part)) {
-      :fits(offsets) => return :fits(offsets)
-      :impossible(part) => return :impossible(part)
-      :unknown => turn += turn / 2
+    next_turn = turn + turn / 2
+    for method in Method.all {
+      verdict = budget.lend(steps_for(method, turn, next_turn), (edit part) => match method {
+        :exhaustive => exhaustive.search(plan, order, edit part)
+        :additions => additions.fill_gaps(plan, edit part)
+        :windows => windows.search(plan, order, edit part)
+        :queues => search_queues(plan, queues, edit rng, edit part)
+      })
+
+      if verdict is not :unknown(_) { return verdict }
     }
 
-    match budget.lend(turn / 4, (edit part) => additions.fill_gaps(plan, edit part)) {
-      :fits(offsets) => return :fits(offsets)
-      :impossible(part) => return :impossible(part)
-      :unknown => {}
-    }
-
-    match budget.lend(turn, (edit part) => windows.search(plan, order, edit part)) {
-      :fits(offsets) => return :fits(offsets)
-      :impossible(part) => return :impossible(part)
-      :unknown => {}
-    }
-
-    for each in queues {
-      if each.overdue_part(plan) is some(part) { return :impossible(part) }
-    }
-
-    if budget.lend(turn / 4, (edit part) => lined_up(plan, long_queues, edit rng, edit part))
-        is some(offsets) {
-      return :fits(offsets)
-    }
+    turn = next_turn
   }
 
   :unknown(quick.hard_jobs())
 }
 
-// Searches for a table in which the queues are lined up. Other work may not fit around them where
-// they're put, so a conflict means nothing here, and each try puts them somewhere else.
-fn lined_up(
+// In this round, the quick search has had `turn` steps. Changing these changes some plans' tables.
+fn steps_for(method: Method, turn: Int, next_turn: Int) -> Int {
+  match method {
+    :exhaustive => turn / 4
+    :additions | :queues => next_turn / 4
+    :windows => next_turn
+  }
+}
+
+// Looks for a queue that's overdue, and then for a table in which the long ones are lined up. Other
+// work may not fit around them where they're put, so a conflict there means nothing, and each try
+// puts them somewhere else.
+fn search_queues(
   plan: Plan,
   queues: [Queue],
   edit rng: random.Rng,
   edit budget: Budget,
-) -> List<Offset>? {
-  if queues.is_empty() { return none }
+) -> Verdict {
+  claim if result is :impossible(part) { has_no_table(part) }
+
+  for each in queues {
+    if each.overdue_part(plan) is some(part) { return :impossible(part) }
+  }
+
+  if not queues.any(each => each.is_long()) { return :unknown([]) }
 
   var fixed = plan
   for each in queues {
+    if not each.is_long() { continue }
     each.line_up(edit fixed, from: rng.below(plan.jobs[each.shared].period), edit budget)
   }
 
-  if fixed != plan and alternate(fixed, [], edit budget) is :fits(offsets) { offsets } else { none }
+  if fixed == plan { return :unknown([]) }
+
+  verdict = alternate(fixed, [], edit budget)
+  if verdict is :fits(_) { verdict } else { :unknown([]) }
 }

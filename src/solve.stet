@@ -10,9 +10,10 @@ import ./moves
 import ./plan { Chain, Plan }
 import ./repair { Repair }
 import ./room
-import ./search { Verdict }
+import ./search
 import ./timetable { Timetable, has_no_table, is_table }
 import ./timing { Offset, Slot }
+import ./verdict { Verdict }
 
 const suspects_shown = 10
 

@@ -3,11 +3,12 @@
 // The exhaustive search would try a slow job in every one of thousands of fast cycles. Here it's
 // tried in just one window, which grows only if slower jobs turn out to be in the way.
 import ./budget { Budget }
-import ./exhaustive { Finding }
+import ./exhaustive
 import ./plan { Chain, Plan }
 import ./sliding { is_slow }
 import ./timetable { has_no_table }
 import ./timing { Length }
+import ./verdict { Verdict }
 
 // With more jobs to place, it isn't the slow ones that make a search long.
 const most_unfixed = 16
@@ -16,23 +17,23 @@ const most_unfixed = 16
 const short_cycle = 32
 
 // For any other kind of plan, the result is unknown. `order` is as for the exhaustive search.
-pub fn search(plan: Plan, order: [Size], edit budget: Budget) -> Finding {
+pub fn search(plan: Plan, order: [Size], edit budget: Budget) -> Verdict {
   claim if result is :impossible(part) { has_no_table(part) }
 
   unfixed = plan.jobs.filter(job => job.fixed is none)
-  if unfixed.size > most_unfixed or unfixed.size == plan.jobs.size { return :unknown }
+  if unfixed.size > most_unfixed or unfixed.size == plan.jobs.size { return :unknown([]) }
 
   lengths = windows(plan)
-  if not unfixed.any(job => is_slow(job, lengths[0])) { return :unknown }
+  if not unfixed.any(job => is_slow(job, lengths[0])) { return :unknown([]) }
 
   // Each window compares every pair of jobs. Steps that are too few for that are left to others.
-  if budget.left < lengths.size * plan.jobs.size * plan.jobs.size { return :unknown }
+  if budget.left < lengths.size * plan.jobs.size * plan.jobs.size { return :unknown([]) }
 
   search_in(lengths, plan, order, edit budget)
 }
 
 // Nothing is slow in the last of these windows, so it has an answer if the budget lasts.
-fn search_in(lengths: [Length], plan: Plan, order: [Size], edit budget: Budget) -> Finding {
+fn search_in(lengths: [Length], plan: Plan, order: [Size], edit budget: Budget) -> Verdict {
   claim if result is :impossible(part) { has_no_table(part) }
 
   linked = in_linked_order(plan, order, lengths[0])
@@ -46,7 +47,7 @@ fn search_in(lengths: [Length], plan: Plan, order: [Size], edit budget: Budget) 
     offsets = match exhaustive.search(trial, linked, edit budget, window) {
       :fits(offsets) => offsets
       :impossible(part) => return :impossible(part)
-      :unknown => return :unknown
+      :unknown(_) => return :unknown([])
     }
 
     // With the fast jobs where they are, the slow ones usually fit in one of the next few windows.
@@ -55,14 +56,14 @@ fn search_in(lengths: [Length], plan: Plan, order: [Size], edit budget: Budget) 
       if not is_slow(job, window) { trial.jobs[index].fixed = offsets[index] }
     }
 
-    finding = budget.lend(
+    verdict = budget.lend(
       budget.left / (2 * lengths.size),
       (edit share) => exhaustive.search(trial, linked, edit share),
     )
-    if finding is :fits(_) { return finding }
+    if verdict is :fits(_) { return verdict }
   }
 
-  :unknown
+  :unknown([])
 }
 
 // A chain with a fixed slow step keeps its other steps from sliding, and they may still have a long

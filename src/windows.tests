@@ -22,19 +22,19 @@ test "agrees with trying every table, however short the first window is" {
         expect not model.has_table(plan) and not model.has_table(part)
         conflicts += 1
       }
-      :unknown => expect false
+      :unknown(_) => expect false
     }
   }
 
   expect tables > 80 and conflicts > 80
 }
 
-fn search_briefly(text: Str) -> Finding {
+fn search_briefly(text: Str) -> Verdict {
   plan = parse(text)
   var budget = Budget { left: 100_000 }
-  finding = search(plan, plan.all_jobs(), edit budget)
-  if finding is :fits(offsets) { expect timetable.check(plan, offsets).plan == plan }
-  finding
+  verdict = search(plan, plan.all_jobs(), edit budget)
+  if verdict is :fits(offsets) { expect timetable.check(plan, offsets).plan == plan }
+  verdict
 }
 
 const machine = """
@@ -134,5 +134,5 @@ test "no steps are taken from a budget that couldn't compare all of the jobs" {
   var plan = samples.messages([(1000, 1)] + List.filled(200, (1_000_000, 1)))
   for job in 0..200 { plan.jobs[job].fixed = job }
   var budget = Budget { left: 30_000 }
-  expect search(plan, plan.all_jobs(), edit budget) == :unknown and budget.left == 30_000
+  expect search(plan, plan.all_jobs(), edit budget) == :unknown([]) and budget.left == 30_000
 }
