@@ -1,9 +1,9 @@
 // Searches for the table that moves the fewest jobs from their homes.
 import ./budget { Budget }
 import ./clashes { Clashes }
+import ./homing { Homing }
 import ./moves
 import ./plan { Plan }
-import ./repair { Repair }
 import ./timing { Offset }
 
 // The engineer counts on an answer that's sure if this many moves are enough.
@@ -33,14 +33,14 @@ pub fn best_table(
     search.run(edit budget)
   }
 
-  Best { offsets: search.quick.put_back(try search.best, edit budget), fewest: search.fewest }
+  Best { offsets: search.homing.put_back(try search.best, edit budget), fewest: search.fewest }
 }
 
 // Two searches take turns that grow longer. `clashes` rules out one number of moves after another,
-// and so ends with the fewest. `quick` improves on the best table, in case that takes too long.
+// and so ends with the fewest. `homing` improves on the best table, in case that takes too long.
 type Search {
   clashes: Clashes,
-  quick: Repair,
+  homing: Homing,
   forced: Set<Size>,
   best: List<Offset>?,
   fewest: Int,
@@ -53,7 +53,7 @@ fn Search.new(plan: Plan, homes: [Offset?], known: List<Offset>?) -> Search {
   forced = moves.forced(plan, homes)
   Search {
     clashes: Clashes(plan, homes),
-    quick: Repair.with_homes(plan, homes),
+    homing: Homing(plan, homes),
     forced,
     best: known,
     fewest: forced.size,
@@ -74,7 +74,7 @@ fn Search.run(edit self, edit budget: Budget) {
       :fits(offsets) => @best = offsets
       :too_few => @fewest += 1
       :unknown => {
-        budget.lend(@turn, (edit part) => @quick.improve(edit @best, edit part))
+        budget.lend(@turn, (edit part) => @homing.improve(edit @best, edit part))
         @turn += @turn / 2
       }
     }

@@ -3,44 +3,52 @@
 // It places one job at a time, at the first offset that breaks no rule. If there's no such offset,
 // it picks the cheapest, and sends the jobs in the way back to wait. Whatever has caused trouble
 // costs more to disturb the next time, so the hard parts of a plan end up being placed first.
-part homing
-
 import random
 import ./budget { Budget }
-import ./moves
 import ./plan { Job, Plan }
 import ./push { Route, to_clear }
 import ./timing { Length, Offset }
 
+// Disturbing a job at its home costs as much more as this many setbacks.
+const home_cost = 20
+
+// Forcing a job to an offset counts as this many setbacks, so that the others go round it.
+const force_cost = 3
+
 pub type Repair {
-  plan: Plan,
+  pub readonly plan: Plan,
+  pub readonly homes: List<Offset?>,    // Where each job would rather be, if anywhere.
+  pub readonly offsets: List<Offset?>,  // Where each job is, if it has been placed.
+  pub rng: random.Rng,
   routes: List<Route>,
   chains_of: List<List<Size>>,
   jobs_on: List<List<Size>>,
-  offsets: List<Offset?>,
   waiting: List<Size>,  // The last one is placed next.
   job_trouble: List<Int>,
   chain_trouble: List<Int>,
-  rng: random.Rng,
-  homes: List<Offset?> = [],  // Where each job would rather be. It's empty if nothing is running.
 }
 
 pub fn Repair.new(plan: Plan) -> Repair {
+  Repair.with_homes(plan, List.filled(plan.jobs.size, none))
+}
+
+pub fn Repair.with_homes(plan: Plan, homes: [Offset?]) -> Repair {
   Repair {
     plan,
+    homes,
+    offsets: List.filled(plan.jobs.size, none),
+    rng: random.new(1),
     routes: plan.chains.map(chain => Route(plan, chain)),
     chains_of: plan.chains_by_job(),
     jobs_on: List.filled_by(plan.resources.size, resource => plan.jobs_on(resource)),
-    offsets: List.filled(plan.jobs.size, none),
     waiting: first_order(plan).reversed(),
     job_trouble: List.filled(plan.jobs.size, 1),
     chain_trouble: List.filled(plan.chains.size, 1),
-    rng: random.new(1),
   }
 }
 
 // Fixed jobs come first, then chains with the tightest deadlines, then fast and long jobs.
-fn first_order(plan: Plan) -> List<Size> {
+pub fn first_order(plan: Plan) -> List<Size> {
   var order = Set.of(plan.all_jobs().filter(job => plan.jobs[job].fixed is not none))
   for chain in plan.chains.sorted_by(chain => chain.deadline) { order.extend(chain.steps) }
   order.extend(plan.all_jobs().sorted_by(job => (plan.jobs[job].period, -plan.jobs[job].duration)))
@@ -66,6 +74,48 @@ fn Repair.setbacks(self, job: Size) -> Int {
   @job_trouble[job] - 1 + @chains_of[job].sum(chain => @chain_trouble[chain] - 1)
 }
 
+pub fn Repair.share_a_chain(self, job: Size, other: Size) -> Bool {
+  @chains_of[job].any(chain => @chains_of[other].has(chain))
+}
+
+// Goes on from these offsets, which break no rule. A job that has none is left out.
+pub fn Repair.start_from(edit self, take offsets: List<Offset?>) {
+  @offsets = offsets
+  @waiting.clear()
+}
+
+// Leaves every job out, and forgets all trouble.
+pub fn Repair.clear(edit self) {
+  @start_from(List.filled(@plan.jobs.size, none))
+  @job_trouble = List.filled(@plan.jobs.size, 1)
+  @chain_trouble = List.filled(@plan.chains.size, 1)
+}
+
+// Makes a job that isn't waiting the next to be placed.
+pub fn Repair.place_next(edit self, job: Size) {
+  @offsets[job] = none
+  @waiting.push(job)
+}
+
+// Puts the job at this offset, and sends back whatever is in the way.
+pub fn Repair.force(edit self, job: Size, offset: Offset, edit budget: Budget) {
+  @offsets[job] = none
+  @job_trouble[job] += force_cost
+  @put(job, offset, @neighbors_of(job), edit budget)
+}
+
+// Puts the job at its home, unless it's fixed or that would break a rule.
+pub fn Repair.try_home(edit self, job: Size, edit budget: Budget) -> Bool {
+  if @plan.jobs[job].fixed is not none { return false }
+
+  offset = @offsets[job].take()
+  neighbors = @neighbors_of(job)
+  budget.spend(20 + 4 * neighbors.size)
+  home = @free_home(job, neighbors, edit budget)
+  @offsets[job] = home else offset
+  home is not none
+}
+
 // Starts from offsets that keep every rule, to fit more into them.
 pub fn Repair.of_table(plan: Plan, offsets: [Offset]) -> Repair {
   Repair { ..Repair(plan), offsets: offsets.map(offset => some(offset)), waiting: [] }
@@ -78,6 +128,7 @@ pub fn Repair.add_unplaced(edit self, job: Job) -> Size {
   @plan.jobs.push(job)
   @chains_of.push([])
   @jobs_on[job.resource].push(index)
+  @homes.push(none)
   @offsets.push(none)
   @job_trouble.push(1)
   index
@@ -121,6 +172,16 @@ fn Repair.neighbors_of(self, index: Size) -> List<Neighbor> {
   })
 }
 
+// What it costs to disturb the job, besides the trouble that it has caused.
+fn Repair.reluctance(self, job: Size) -> Int {
+  if @homes[job] is some(home) and @offsets[job] == home { home_cost } else { 0 }
+}
+
+// A late chain's steps are all placed again, but some of them will get their homes back.
+fn Repair.chain_reluctance(self, chain: Size) -> Int {
+  @plan.chains[chain].steps.sum(step => @reluctance(step)) / 2
+}
+
 fn Repair.place(edit self, index: Size, edit budget: Budget) {
   job = @plan.jobs[index]
   neighbors = @neighbors_of(index)
@@ -136,6 +197,23 @@ fn Repair.place(edit self, index: Size, edit budget: Budget) {
   }
 
   @put(index, offset, neighbors, edit budget)
+}
+
+// Returns the job's home, unless it would break a rule there.
+fn Repair.free_home(self, job: Size, neighbors: [Neighbor], edit budget: Budget) -> Offset? {
+  home = try @homes[job]
+  duration = @plan.jobs[job].duration
+  for other in neighbors {
+    if to_clear(home - other.offset, duration, other.duration, other.beat) > 0 { return none }
+  }
+
+  for chain in @chains_of[job] {
+    pushes =
+      @routes[chain].pushes(each => if each == job { home } else { @offsets[each] }, edit budget)
+    if not pushes.is_empty() { return none }
+  }
+
+  home
 }
 
 // Sends back whatever is in the way.

@@ -4,11 +4,11 @@ import ./changes { Changes, none_moves_fewer }
 import ./conflict { Conflict }
 import ./crowding
 import ./effort { Effort, Shares }
+import ./homing { Homing }
 import ./inclusion { includes }
 import ./keep
 import ./moves
 import ./plan { Chain, Plan }
-import ./repair { Repair }
 import ./room
 import ./search
 import ./timetable { Timetable, has_no_table, is_table }
@@ -119,8 +119,8 @@ fn change_over(
 
   // Making room may have cleared a moved job's home. It then goes back, and the rest stay put.
   roomy = table.slots[..plan.jobs.size].map(slot => slot.offset)
-  var quick = Repair.with_homes(plan, homes)
-  settled = quick.put_back(roomy, edit budget)
+  var homing = Homing(plan, homes)
+  settled = homing.put_back(roomy, edit budget)
   if settled != roomy {
     all_held = moves.held_at_home(plan, settled.map(offset => some(offset)), _ => true)
     table = with_room(plan, all_held, settled, shares.room)
