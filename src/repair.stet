@@ -3,6 +3,7 @@
 // It places one job at a time, at the first offset that breaks no rule. If there's no such offset,
 // it picks the cheapest, and sends the jobs in the way back to wait. Whatever has caused trouble
 // costs more to disturb the next time, so the hard parts of a plan end up being placed first.
+// A job that has a home goes there if it can, and costs more to disturb there.
 import random
 import ./budget { Budget }
 import ./plan { Job, Plan }
@@ -55,10 +56,12 @@ pub fn first_order(plan: Plan) -> List<Size> {
   order.keys()
 }
 
-// Returns the offsets once every job has one. If the budget runs out, a later call carries on.
+pub fn Repair.is_done(self) -> Bool { @waiting.is_empty() }
+
+// Returns the offsets once no job is waiting. If the budget runs out, a later call carries on.
 pub fn Repair.run(edit self, edit budget: Budget) -> List<Offset>? {
   while not budget.is_spent() and @waiting.pop() is some(job) { @place(job, edit budget) }
-  if @waiting.is_empty() { @offsets.filter_map(offset => offset) } else { none }
+  if @is_done() { @offsets.filter_map(offset => offset) } else { none }
 }
 
 // All of the jobs, with the ones that were hardest to place first.
@@ -116,14 +119,8 @@ pub fn Repair.try_home(edit self, job: Size, edit budget: Budget) -> Bool {
   home is not none
 }
 
-// Starts from offsets that keep every rule, to fit more into them.
-pub fn Repair.of_table(plan: Plan, offsets: [Offset]) -> Repair {
-  Repair { ..Repair(plan), offsets: offsets.map(offset => some(offset)), waiting: [] }
-}
-
-// Adds a job that's in no chain, and returns its position. It's left out until `try_duration`
-// finds it a place.
-pub fn Repair.add_unplaced(edit self, job: Job) -> Size {
+// Adds a job that's in no chain, and returns its position. It's left out until `place_next`.
+pub fn Repair.add_job(edit self, job: Job) -> Size {
   index = @plan.jobs.size
   @plan.jobs.push(job)
   @chains_of.push([])
@@ -134,28 +131,9 @@ pub fn Repair.add_unplaced(edit self, job: Job) -> Size {
   index
 }
 
-// Tries to fit an added job in with this duration. If that fails, the table stays as it was.
-// The record of trouble is kept either way, which makes later attempts work far more often.
-pub fn Repair.try_duration(edit self, job: Size, duration: Length, edit budget: Budget) -> Bool {
-  require @waiting.is_empty()
-
-  budget.spend(@offsets.size / 4)
-  old_offsets = copy @offsets
-  old_duration = replace(edit @plan.jobs[job].duration, duration)
-  @offsets[job] = none
-  @waiting.push(job)
-  if @run(edit budget) is not none { return true }
-
-  @offsets = old_offsets
-  @plan.jobs[job].duration = old_duration
-  @waiting.clear()
-  false
-}
-
-// The jobs that have a place, and their offsets.
-pub fn Repair.placed(self) -> (List<Job>, List<Offset>) {
-  jobs = @plan.all_jobs().filter(job => @offsets[job] is not none).map(job => @plan.jobs[job])
-  (jobs, @offsets.filter_map(offset => offset))
+// The job isn't moved to suit its new duration.
+pub fn Repair.set_duration(edit self, job: Size, duration: Length) {
+  @plan.jobs[job].duration = duration
 }
 
 // A placed job on the same resource as the one that's being placed.

@@ -12,19 +12,22 @@ const steps_per_job = 20_000
 // A spare slot whose duration is still being narrowed down.
 type Spare { job: Size, fits: Int = 0, too_long: Int }
 
+pub data Placed { job: Job, offset: Offset }
+
 // Each resource gets up to one spare slot for each of its periods. The shortest period goes first,
-// since that slot can also take slower work. Returns the slots as jobs, and new offsets for the
-// plan's jobs followed by those.
-pub fn make(plan: Plan, offsets: [Offset], edit budget: Budget) -> (List<Job>, List<Offset>) {
+// since that slot can also take slower work. Returns the plan's jobs, which may have moved, and
+// then the spare slots.
+pub fn make(plan: Plan, offsets: [Offset], edit budget: Budget) -> List<Placed> {
   periods = List.filled_by(plan.resources.size, resource => plan.periods_on(resource))
-  var table = Repair.of_table(plan, offsets)
+  var table = Repair(plan)
+  table.start_from(offsets.map(offset => some(offset)))
   for rank in 0..(periods.map(each => each.size).max() else 0) {
     var spares = List<Spare>()
     for resource in 0..plan.resources.size {
       period = periods[resource].get(rank) else continue
       spare = Job { name: spare_name, kind: :spare, resource, period, duration: 1 }
       spares.push(Spare {
-        job: table.add_unplaced(spare),
+        job: table.add_job(spare),
         too_long: most_room(plan, resource, period) + 1,
       })
     }
@@ -32,17 +35,19 @@ pub fn make(plan: Plan, offsets: [Offset], edit budget: Budget) -> (List<Job>, L
     lengthen(edit table, spares, steps_per_job * plan.jobs.size, edit budget)
   }
 
-  (jobs, moved) = table.placed()
-  filling_gaps(jobs, moved, plan.resources.size)
+  placed = table.plan.all_jobs()
+    .filter_map(job => Placed { job: table.plan.jobs[job], offset: try table.offsets[job] })
+  filling_gaps(placed, plan.resources.size)
 }
 
 // A try may fail by chance, and later ones move the jobs around a slot. So once they're settled,
-// each spare slot grows to fill its gap. The faster ones come first in `jobs`, and may grow over
-// the slower ones, which then go elsewhere. The result is as for `make`.
-fn filling_gaps(jobs: [Job], offsets: [Offset], resources: Size) -> (List<Job>, List<Offset>) {
-  var taken = List.filled(resources, List<Slot>()), spares = List<Job>(), settled = List<Offset>()
-  for index, job in jobs {
-    var slot = job.slot(offsets[index])
+// each spare slot grows to fill its gap. The faster ones come first, and may grow over the slower
+// ones, which then go elsewhere or are left out.
+fn filling_gaps(placed: [Placed], resources: Size) -> List<Placed> {
+  var taken = List.filled(resources, List<Slot>()), settled = List<Placed>()
+  for each in placed {
+    job = each.job
+    var slot = job.slot(each.offset)
     edit others = taken[job.resource]
     if job.kind == :spare {
       slot = if others.all(other => timing.are_apart(other, slot)) {
@@ -50,15 +55,13 @@ fn filling_gaps(jobs: [Job], offsets: [Offset], resources: Size) -> (List<Job>, 
       } else {
         longest_gap(slot.period, others) else continue
       }
-
-      spares.push(Job { ..job, duration: slot.duration })
     }
 
     others.push(slot)
-    settled.push(slot.offset)
+    settled.push(Placed { job: Job { ..job, duration: slot.duration }, offset: slot.offset })
   }
 
-  (spares, settled)
+  settled
 }
 
 // The whole gap that a free slot is in.
@@ -113,13 +116,33 @@ fn lengthen(edit table: Repair, take spares: List<Spare>, most_steps: Int, edit 
     steps = min(most_steps, budget.left / (8 * open.size))
     for edit spare in open {
       duration = (spare.fits + spare.too_long) / 2
-      if budget.lend(steps, (edit share) => table.try_duration(spare.job, duration, edit share)) {
+      if budget.lend(
+        steps,
+        (edit share) => try_duration(edit table, spare.job, duration, edit share),
+      ) {
         spare.fits = duration
       } else {
         spare.too_long = duration
       }
     }
   }
+}
+
+// Tries to fit a spare slot in with this duration. If that fails, the table stays as it was. The
+// record of trouble is kept either way, which makes later attempts work far more often.
+fn try_duration(edit table: Repair, spare: Size, duration: Length, edit budget: Budget) -> Bool {
+  require table.is_done()
+
+  budget.spend(table.offsets.size / 4)
+  old_offsets = copy table.offsets
+  old_duration = table.plan.jobs[spare].duration
+  table.set_duration(spare, duration)
+  table.place_next(spare)
+  if table.run(edit budget) is not none { return true }
+
+  table.set_duration(spare, old_duration)
+  table.start_from(old_offsets)
+  false
 }
 
 // A later job can take a spare slot if it's no longer, and runs in some of the slot's periods.

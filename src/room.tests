@@ -5,9 +5,15 @@ import ./samples
 import ./search
 
 // The period and duration of each spare slot.
+fn spares_in(placed: [Placed]) -> List<(Int, Int)> {
+  placed
+    .filter(each => each.job.kind == :spare)
+    .map(spare => (Int(spare.job.period), Int(spare.job.duration)))
+}
+
 fn room_in(text: Str, offsets: [Offset]) -> List<(Int, Int)> {
   var budget = Budget { left: 100_000_000 }
-  make(parse(text), offsets, edit budget).0.map(spare => (Int(spare.period), Int(spare.duration)))
+  spares_in(make(parse(text), offsets, edit budget))
 }
 
 const slow_pair = """
@@ -42,9 +48,10 @@ test "a table with its spare slots still keeps every rule" {
 
     // The budget can run out at any point.
     budget.left = [0, 300, 3000, 10_000_000][rng.below(4)]
-    (spares, moved) = make(plan, offsets, edit budget)
+    placed = make(plan, offsets, edit budget)
+    spares = placed[plan.jobs.size..].map(spare => spare.job)
     roomy = Plan { ..plan, jobs: plan.jobs + spares }
-    expect model.is_table(roomy, roomy.all_jobs().map(job => roomy.jobs[job].slot(moved[job])))
+    expect model.is_table(roomy, placed.map(each => each.job.slot(each.offset)))
     spares_found += spares.size
   }
 
@@ -62,7 +69,9 @@ test "a slower spare slot gives way to a faster one, and takes the longest gap t
     jobs.push(Job { ..jobs[0], kind: :spare, period, duration: 5 })
   }
 
-  (spares, offsets) = filling_gaps(jobs, [0, 20, 120, 70, 80], resources: 1)
-  expect spares.map(spare => (Int(spare.period), Int(spare.duration))) == [(100, 40)] + left
-  expect offsets[..4] == [0, 20, 120, 60]
+  offsets: List<Offset> = [0, 20, 120, 70, 80]
+  before = List.filled_by(jobs.size, job => Placed { job: jobs[job], offset: offsets[job] })
+  after = filling_gaps(before, resources: 1)
+  expect spares_in(after) == [(100, 40)] + left
+  expect after[..4].map(each => each.offset) == [0, 20, 120, 60]
 }

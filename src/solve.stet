@@ -141,7 +141,9 @@ fn change_over(
 // `held` is the plan with any further jobs fixed that mustn't move to make room.
 fn with_room(plan: Plan, held: Plan, offsets: [Offset], steps: Int) -> Timetable {
   var budget = Budget { left: steps }
-  (spares, moved) = room.make(held, offsets, edit budget)
-  roomy = Plan { ..plan, jobs: plan.jobs + spares }
-  timetable.check(roomy, moved) catch flaw { panic("the search made a bad table: {flaw}") }
+  placed = room.make(held, offsets, edit budget)
+  roomy = Plan { ..plan, jobs: plan.jobs + placed[plan.jobs.size..].map(spare => spare.job) }
+  timetable.check(roomy, placed.map(each => each.offset)) catch flaw {
+    panic("the search made a bad table: {flaw}")
+  }
 }
