@@ -13,7 +13,7 @@ import ./timing { Offset, Slot, never_overlap, start_of }
 import ./verdict { Verdict }
 
 // For any other kind of plan, the result is unknown.
-pub fn fill_gaps(plan: Plan, edit budget: Budget) -> Verdict {
+pub fn search(plan: Plan, edit budget: Budget) -> Verdict {
   claim if result is :impossible(part) { has_no_table(part) }
 
   added = plan.all_jobs().filter(job => plan.jobs[job].fixed is none)

@@ -15,7 +15,7 @@ test "agrees with trying every table, or says that it doesn't know" {
 
     // The budget can run out at any point.
     var budget = Budget { left: [0, 100, 1_000_000][rng.below(3)] }
-    match fill_gaps(plan, edit budget) {
+    match search(plan, edit budget) {
       :fits(offsets) => {
         expect model.is_table(plan, plan.all_jobs().map(job => plan.jobs[job].slot(offsets[job])))
         tables += 1

@@ -27,13 +27,17 @@ pub type Cases {
   pub readonly plan: Plan,
   pub readonly sliding: Sliding,
   pub readonly latest: List<Int>,  // No later offsets need to be tried.
-  unslid: ProofOnly<List<Int>>,
+
+  // What `latest` would be if no job slid. The proof first shifts a table to within these offsets,
+  // and then slides its groups to within `latest`.
+  latest_without_sliding: ProofOnly<List<Int>>,
+
   routes: List<Route>,
   choices: List<Choice> = [],
   blamed: Set<Rule> = Set(),  // The rules of the choices that ran out of options.
 }
-  claim are_late_enough(@unslid, @plan.jobs)
-  claim are_slid(@latest, @unslid, @sliding, @plan.jobs)
+  claim are_late_enough(@latest_without_sliding, @plan.jobs)
+  claim are_slid(@latest, @latest_without_sliding, @sliding, @plan.jobs)
   claim @routes.size == @plan.chains.size
     and every index, route in @routes { route.stands_for(@plan.jobs, @plan.chains[index]) }
 
@@ -50,21 +54,21 @@ pub type Cases {
 // With a `window`, the cases may only be split on rules that sliding by it keeps.
 pub fn Cases.new(plan: Plan, window: Length? = none) -> Cases {
   sliding = Sliding(plan, window)
-  unslid = latest_offsets(plan.jobs)
+  without_sliding = latest_offsets(plan.jobs)
   Cases {
     plan,
     sliding,
     latest: List.filled_by(
-      unslid.size,
-      job => latest_of(job, plan.jobs[job], sliding.groups[job], unslid[job]),
+      without_sliding.size,
+      job => latest_of(job, plan.jobs[job], sliding.groups[job], without_sliding[job]),
     ),
-    unslid: proof_only(unslid),
+    latest_without_sliding: proof_only(without_sliding),
     routes: plan.chains.map(chain => Route(plan, chain)),
   }
 }
 
-fn latest_of(index: Size, job: Job, group: Group?, unslid: Int) -> Int {
-  if group is some(sliding) { sliding.latest(index, job.period) } else { unslid }
+fn latest_of(index: Size, job: Job, group: Group?, without_sliding: Int) -> Int {
+  if group is some(sliding) { sliding.latest(index, job.period) } else { without_sliding }
 }
 
 // Shifting a whole table by the cycle of the earlier jobs leaves those where they are, and can

@@ -14,7 +14,7 @@ import ./verdict { Verdict }
 import ./windows
 
 // Setting a search up copies the plan a few times, which takes as long as this many comparisons.
-const steps_per_job = 200
+const setup_steps_per_job = 200
 
 // With few jobs to place, the exhaustive search seldom needs more than this.
 const quick_steps = 300_000
@@ -187,7 +187,7 @@ fn Clashes.need_more_than(
 
 // Looks for a table that moves only `free` jobs. If there's none, it adds a clash of others.
 fn Clashes.try_moving(edit self, free: Set<Size>, edit budget: Budget) -> Outcome {
-  budget.spend(steps_per_job * @plan.jobs.size)
+  budget.spend(setup_steps_per_job * @plan.jobs.size)
   held = moves.held_at_home(@plan, @homes, job => not free.has(job))
   match search_held(held, @homes, edit budget) {
     :fits(offsets) => :fits(offsets)

@@ -7,7 +7,7 @@ import ./repair { Repair, first_order }
 import ./timing { Offset }
 
 // Jobs drift from their homes as a search goes on, so many short ones do better than a long one.
-const steps_per_job = 2000
+const repair_steps_per_job = 2000
 
 // A table is left as it is once this many tries in a row haven't improved it.
 const patience = 10
@@ -24,7 +24,7 @@ pub fn Homing.improve(edit self, edit best: List<Offset>?, edit budget: Budget) 
 
   while not budget.is_spent() {
     @start_at_home(edit budget)
-    steps = steps_per_job * @repair.homes.size * (1 << @repair.rng.below(4))
+    steps = repair_steps_per_job * @repair.homes.size * (1 << @repair.rng.below(4))
     table = @finish(steps, edit budget) else copy best else continue
 
     // A table that's far behind seldom catches up.
@@ -58,7 +58,7 @@ fn Homing.trim(edit self, take start: List<Offset>, edit budget: Budget) -> List
     @repair.force(job, @repair.homes[job] else panic("it moved"), edit budget)
 
     failures += 1
-    next = @finish(steps_per_job * table.size, edit budget) else continue
+    next = @finish(repair_steps_per_job * table.size, edit budget) else continue
     count = moves.moved(@repair.homes, next).size
     if count < away.size { failures = 0 }
     if count <= away.size { table = next }

@@ -15,9 +15,9 @@ import ./work { never_run_at_once, total_work_by, work_by }
 // Whether the steps run after the shared task or before it.
 type Side = after | before
 
-// `job` is the step next to `shared`. For the chain to be in time, it has to run within `window` of
-// it.
-type Turn { shared: Size, job: Size, window: Int }
+// `job` is the step next to `shared`. For the chain to be in time, it has to run in the `span`
+// microseconds just after that task, or just before it.
+type Turn { shared: Size, job: Size, span: Int }
 
 // The turns are for different jobs, and the most urgent is first. Each comes with its chain.
 pub type Queue { pub readonly shared: Size, side: Side, turns: List<(Size, Turn)> }
@@ -35,7 +35,7 @@ fn turn_in(chain: Chain, jobs: [Job], side: Side) -> Turn? {
   }
 
   slack = chain.deadline - steps.sum(step => jobs[step].duration)
-  Turn { shared, job, window: jobs[job].duration + slack }
+  Turn { shared, job, span: jobs[job].duration + slack }
 }
 
 pub fn all_in(plan: Plan) -> List<Queue> {
@@ -50,7 +50,7 @@ pub fn all_in(plan: Plan) -> List<Queue> {
 
     for (shared, _), group in groups {
       var turns = Map<Size, (Size, Turn)>()
-      for (chain, turn) in group.sorted_by(((_, turn)) => turn.window) {
+      for (chain, turn) in group.sorted_by(((_, turn)) => turn.span) {
         _ = turns.get_or_insert(turn.job, (chain, turn))
       }
 
@@ -69,7 +69,7 @@ pub fn Queue.overdue_part(self, plan: Plan) -> Plan? {
   for (chain, turn) in @turns {
     chains.push(plan.chains[chain])
     needed += plan.jobs[turn.job].duration
-    if needed <= turn.window { continue }
+    if needed <= turn.span { continue }
 
     part = Plan { ..plan, chains }.only(Set.of(chains.flat_map(each => each.steps)).keys())
     if not is_overdue(part, @side) { panic("a queue was miscounted") }
@@ -79,7 +79,7 @@ pub fn Queue.overdue_part(self, plan: Plan) -> Plan? {
   none
 }
 
-// Works it out again: the chains are one queue, and their steps don't fit in the longest window.
+// Works it out again: the chains are one queue, and their steps don't fit in the longest span.
 fn is_overdue(plan: Plan, side: Side) -> Bool {
   claim if result { has_no_table(plan) }
 
@@ -93,15 +93,15 @@ fn is_overdue(plan: Plan, side: Side) -> Bool {
     turns.push(turn)
   }
 
-  window = turns.map(turn => turn.window).max() else return false
+  span = turns.map(turn => turn.span).max() else return false
   needed = turns.sum(turn => plan.jobs[turn.job].duration)
   prove every slots: List<Slot> {
-    if is_table(plan, slots) { needed <= window }
+    if is_table(plan, slots) { needed <= span }
   } by {
-    all_fit_in_window(plan, slots, turns, side, window)
+    all_fit_in_span(plan, slots, turns, side, span)
   }
 
-  needed > window
+  needed > span
 }
 
 fn is_rival(a: Turn, b: Turn, jobs: [Job]) -> Bool {

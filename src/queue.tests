@@ -22,7 +22,7 @@ fn with_chains(chains: [(Int, Str)]) -> Plan {
   parse(text)
 }
 
-test "a queue may just fill its window, on either side" {
+test "a queue may just fill its span, on either side" {
   for deadline in [59, 60] {
     after = with_chains([(deadline, "hub -> left"), (deadline, "hub -> right")])
     before = with_chains([(deadline, "left -> hub"), (deadline, "right -> hub")])

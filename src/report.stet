@@ -144,8 +144,8 @@ fn describe_reason(reason: Reason, part: Plan) -> Text {
   match reason {
     :crowded(crowding) => match crowding.shortage {
       :period => "{part.jobs[crowding.jobs[0]].name} takes longer than its period.\n"
-      :time(window, needed) =>
-        "With these periods they have to share {window} us, but they need {needed} us.\n"
+      :time(fold, needed) =>
+        "With these periods they have to share {fold} us, but they need {needed} us.\n"
       :gaps(_, cycle, runs, room_for) => "The slower ones run {runs} times in {cycle} us, "
         + "but the gaps between the faster ones only hold {room_for} of those runs.\n"
     }

@@ -7,7 +7,11 @@ import ./timetable { Timetable, has_no_table, is_table, meets_deadline, suits }
 import ./timing { Length, Offset, Slot, never_overlap }
 
 // An attempt that hasn't worked after this many steps for each job seldom does.
-const steps_per_job = 20_000
+const attempt_steps_per_job = 20_000
+
+// A look for the longest gap gets this many steps, and more for each slot that's in the way.
+const look_steps = 20_000
+const look_steps_per_slot = 200
 
 // A spare slot whose duration is still being narrowed down.
 type Spare { job: Size, fits: Int = 0, too_long: Int }
@@ -32,18 +36,18 @@ pub fn make(plan: Plan, offsets: [Offset], edit budget: Budget) -> List<Placed> 
       })
     }
 
-    lengthen(edit table, spares, steps_per_job * plan.jobs.size, edit budget)
+    lengthen(edit table, spares, attempt_steps_per_job * plan.jobs.size, edit budget)
   }
 
   placed = table.plan.all_jobs()
     .filter_map(job => Placed { job: table.plan.jobs[job], offset: try table.offsets[job] })
-  filling_gaps(placed, plan.resources.size)
+  grow_spares(placed, plan.resources.size)
 }
 
 // A try may fail by chance, and later ones move the jobs around a slot. So once they're settled,
 // each spare slot grows to fill its gap. The faster ones come first, and may grow over the slower
 // ones, which then go elsewhere or are left out.
-fn filling_gaps(placed: [Placed], resources: Size) -> List<Placed> {
+fn grow_spares(placed: [Placed], resources: Size) -> List<Placed> {
   var taken = List.filled(resources, List<Slot>()), settled = List<Placed>()
   for each in placed {
     job = each.job
@@ -83,7 +87,8 @@ fn widened(slot: Slot, others: [Slot]) -> Slot {
 // The longest that's found in a short look. That has a budget of its own, since the one for making
 // room may be spent.
 fn longest_gap(period: Length, others: [Slot]) -> Slot? {
-  var longest: Slot? = none, budget = Budget { left: steps_per_job + 200 * others.size }
+  var longest: Slot? = none
+  var budget = Budget { left: look_steps + look_steps_per_slot * others.size }
   loop {
     budget.spend(10 * others.size)
     var gaps = Gaps(others, period, (longest?.duration else 0) + 1)

@@ -71,7 +71,7 @@ test "a slower spare slot gives way to a faster one, and takes the longest gap t
 
   offsets: List<Offset> = [0, 20, 120, 70, 80]
   before = List.filled_by(jobs.size, job => Placed { job: jobs[job], offset: offsets[job] })
-  after = filling_gaps(before, resources: 1)
+  after = grow_spares(before, resources: 1)
   expect spares_in(after) == [(100, 40)] + left
   expect after[..4].map(each => each.offset) == [0, 20, 120, 60]
 }

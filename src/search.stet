@@ -43,7 +43,7 @@ fn alternate(plan: Plan, queues: [Queue], edit budget: Budget) -> Verdict {
     for method in Method.all {
       verdict = budget.lend(steps_for(method, turn, next_turn), (edit part) => match method {
         :exhaustive => exhaustive.search(plan, order, edit part)
-        :additions => additions.fill_gaps(plan, edit part)
+        :additions => additions.search(plan, edit part)
         :windows => windows.search(plan, order, edit part)
         :queues => search_queues(plan, queues, edit rng, edit part)
       })

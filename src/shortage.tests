@@ -12,7 +12,7 @@ test "a shortage of time has to have the right numbers" {
   expect not Shortage.time(1000, 1000).is_true_of(messages([(2000, 500), (5000, 500)]))
 }
 
-test "jobs that can take turns, or are on different resources, needn't share a window" {
+test "jobs that can take turns, or are on different resources, needn't share a fold" {
   expect not Shortage.time(1000, 1200).is_true_of(messages([(2000, 600), (2000, 600)]))
 
   var plan = messages([(1000, 600), (1000, 600)])

@@ -23,7 +23,7 @@ pub fn search(plan: Plan, order: [Size], edit budget: Budget) -> Verdict {
   unfixed = plan.jobs.filter(job => job.fixed is none)
   if unfixed.size > most_unfixed or unfixed.size == plan.jobs.size { return :unknown([]) }
 
-  lengths = windows(plan)
+  lengths = window_lengths(plan)
   if not unfixed.any(job => is_slow(job, lengths[0])) { return :unknown([]) }
 
   // Each window compares every pair of jobs. Steps that are too few for that are left to others.
@@ -87,7 +87,7 @@ fn is_tied(chain: Chain, plan: Plan, window: Length) -> Bool {
 }
 
 // The times after which more and more of the jobs repeat, from the longest that's still short.
-fn windows(plan: Plan) -> List<Length> {
+fn window_lengths(plan: Plan) -> List<Length> {
   periods = Set.of(plan.jobs.map(job => job.period)).keys().sorted()
   var found = List<Length>(), cycle: Length = 1
   for period in periods {

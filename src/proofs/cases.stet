@@ -161,18 +161,19 @@ spec fn shifted(jobs: [Job], sliding: Sliding, slots: [Slot], shift: Int) -> Pla
   }
 }
 
-spec fn are_slid(latest: [Int], unslid: [Int], sliding: Sliding, jobs: [Job]) -> Bool {
+spec fn are_slid(latest: [Int], without_sliding: [Int], sliding: Sliding, jobs: [Job]) -> Bool {
   opaque
   sliding.suits(jobs)
     and latest.size == jobs.size
-    and unslid.size == jobs.size
+    and without_sliding.size == jobs.size
     and every index, job in jobs {
-      latest[index] == latest_of(index, job, sliding.groups[index], unslid[index])
+      latest[index] == latest_of(index, job, sliding.groups[index], without_sliding[index])
     }
 }
 
 proof fn shift_brings_into_range(cases: Cases, cycles: [Length], slots: [Slot]) {
-  require are_latest(cases.unslid, cycles, cases.plan.jobs), are_slots_for(slots, cases.plan.jobs)
+  require are_latest(cases.latest_without_sliding, cycles, cases.plan.jobs),
+    are_slots_for(slots, cases.plan.jobs)
 
   spec jobs = cases.plan.jobs
   spec shift = shift_for(jobs, cycles, slots, jobs.size)
@@ -183,15 +184,17 @@ proof fn shift_brings_into_range(cases: Cases, cycles: [Length], slots: [Slot]) 
   }
 
   prove every index, job in jobs {
-    (job.fixed else 0) <= offset_after(job, slots[index], shift) <= cases.unslid[index]
+    (job.fixed else 0)
+        <= offset_after(job, slots[index], shift)
+        <= cases.latest_without_sliding[index]
       and (offset_after(job, slots[index], shift) - slots[index].offset - shift) % job.period == 0
   } by {
-    later_shifts_move_nothing(jobs, cases.unslid, cycles, slots, index, jobs.size)
+    later_shifts_move_nothing(jobs, cases.latest_without_sliding, cycles, slots, index, jobs.size)
     if job.fixed is none {
       prove (slots[index].offset + shift).floor_mod(job.period)
         == (slots[index].offset + shift_for(jobs, cycles, slots, index + 1)).floor_mod(job.period)
     } else {
-      fixed_jobs_need_no_shift(jobs, cases.unslid, cycles, slots, index)
+      fixed_jobs_need_no_shift(jobs, cases.latest_without_sliding, cycles, slots, index)
     }
   }
 }
@@ -303,7 +306,7 @@ proof fn table_gives_candidate(
   }
 
   prove every cycles: List<Length> {
-    if are_latest(cases.unslid, cycles, cases.plan.jobs) {
+    if are_latest(cases.latest_without_sliding, cycles, cases.plan.jobs) {
       any placement: Placement {
         is_candidate(placement, cases.plan.jobs, cases.latest, cases.routes, cases.blamed)
       }
@@ -323,7 +326,8 @@ spec fn slots_keep(slots: [Slot], rule: Rule, plan: Plan) -> Bool {
 }
 
 proof fn shifted_is_candidate(cases: Cases, cycles: [Length], slots: [Slot]) {
-  require are_latest(cases.unslid, cycles, cases.plan.jobs), are_slots_for(slots, cases.plan.jobs)
+  require are_latest(cases.latest_without_sliding, cycles, cases.plan.jobs),
+    are_slots_for(slots, cases.plan.jobs)
   require every rule in cases.blamed {
     slots_keep(slots, rule, cases.plan) and stays_kept(rule, cases.sliding, cases.plan)
   }

@@ -1,5 +1,5 @@
-// Why an overdue queue has no table. Each of its steps has a whole run in the same window, next to
-// one run of the shared task, and the work in that window can't add up to more than its length.
+// Why an overdue queue has no table. Each of its steps has a whole run in the same span, next to
+// one run of the shared task, and the work in that span can't add up to more than its length.
 part of queue
 
 spec fn time_for(steps: [Size], jobs: [Job]) -> Int {
@@ -13,7 +13,7 @@ spec fn is_turn_in(turn: Turn, chain: Chain, jobs: [Job], side: Side) -> Bool {
     and turn.shared == chain.steps[if side == :after { 0 } else { last }]
     and turn.job == chain.steps[if side == :after { 1 } else { last - 1 }]
     and jobs[turn.job].period == jobs[turn.shared].period
-    and turn.window == jobs[turn.job].duration + chain.deadline - time_for(chain.steps, jobs)
+    and turn.span == jobs[turn.job].duration + chain.deadline - time_for(chain.steps, jobs)
 }
 
 spec fn are_one_queue(turns: [Turn], plan: Plan, side: Side) -> Bool {
@@ -26,7 +26,7 @@ spec fn are_one_queue(turns: [Turn], plan: Plan, side: Side) -> Bool {
     }
 }
 
-spec fn window_start(shared: Slot, side: Side, length: Int) -> Int {
+spec fn span_start(shared: Slot, side: Side, length: Int) -> Int {
   if side == :after { shared.offset + shared.duration } else { shared.offset - length }
 }
 
@@ -51,8 +51,8 @@ proof fn later_steps_take_time(steps: [Size], jobs: [Job], path: [Slot], time: I
 
 proof fn runs_soon_after(plan: Plan, slots: [Slot], chain: Chain, turn: Turn, length: Int) {
   require is_table(plan, slots), plan.chains.has(chain)
-  require is_turn_in(turn, chain, plan.jobs, :after), turn.window <= length
-  claim has_run_in(slots[turn.job], window_start(slots[turn.shared], :after, length), length)
+  require is_turn_in(turn, chain, plan.jobs, :after), turn.span <= length
+  claim has_run_in(slots[turn.job], span_start(slots[turn.shared], :after, length), length)
 
   spec path = chain.steps.map(step => slots[step])
   spec start = path[0].offset
@@ -62,8 +62,8 @@ proof fn runs_soon_after(plan: Plan, slots: [Slot], chain: Chain, turn: Turn, le
 
 proof fn runs_soon_before(plan: Plan, slots: [Slot], chain: Chain, turn: Turn, length: Int) {
   require is_table(plan, slots), plan.chains.has(chain)
-  require is_turn_in(turn, chain, plan.jobs, :before), turn.window <= length
-  claim has_run_in(slots[turn.job], window_start(slots[turn.shared], :before, length), length)
+  require is_turn_in(turn, chain, plan.jobs, :before), turn.span <= length
+  claim has_run_in(slots[turn.job], span_start(slots[turn.shared], :before, length), length)
 
   spec path = chain.steps.map(step => slots[step])
   spec start = path[0].offset
@@ -117,12 +117,12 @@ proof fn runs_are_work(turns: [Turn], jobs: [Job], queued: [Slot], start: Int, l
   }
 }
 
-proof fn all_fit_in_window(plan: Plan, slots: [Slot], turns: [Turn], side: Side, length: Int) {
+proof fn all_fit_in_span(plan: Plan, slots: [Slot], turns: [Turn], side: Side, length: Int) {
   require is_table(plan, slots), are_one_queue(turns, plan, side), turns.size > 0
-  require every turn in turns { turn.window <= length }
+  require every turn in turns { turn.span <= length }
   claim turns.sum(turn => plan.jobs[turn.job].duration) <= length
 
-  spec start = window_start(slots[turns[0].shared], side, length)
+  spec start = span_start(slots[turns[0].shared], side, length)
   spec queued = turns.map(turn => slots[turn.job])
   prove every index, slot in queued { has_run_in(slot, start, length) } by {
     match side {
