@@ -92,7 +92,7 @@ fn latest_offsets(jobs: [Job]) -> List<Int> {
 
     latest.push(job.fixed else (job.period.gcd(cycle) - 1))
     spec cycles = cycles + [cycle]
-    cycle = timing.common_cycle(cycle, job.period) else panic("it divides the plan's cycle")
+    cycle = timing.cycle_with(cycle, job.period)
   }
 
   latest

@@ -57,11 +57,9 @@ fn crowded_pair(plan: Plan, jobs: [Size]) -> Crowding? {
 
 // The lengths that are worth trying, shortest first. The last is the resource's whole cycle.
 fn fold_lengths(periods: [Length]) -> List<Length> {
-  var found = Set<Length>(), cycle: Length = 1
+  var found = Set.of(timing.growing_cycles(periods))
   for position, period in periods {
     for shorter in periods[..position + 1] { found.add(period.gcd(shorter)) }
-    cycle = timing.common_cycle(cycle, period) else panic("it divides the plan's cycle")
-    found.add(cycle)
   }
 
   found.keys().sorted()
@@ -101,7 +99,7 @@ fn crowded_gaps(plan: Plan, jobs: [Size], fold: Length) -> Crowding? {
   var cycle = fold
   for index in slower.sorted_by(job => -plan.jobs[job].duration) {
     job = plan.jobs[index]
-    longer_cycle = timing.common_cycle(cycle, job.period) else panic("it divides the plan's cycle")
+    longer_cycle = timing.cycle_with(cycle, job.period)
     runs = runs * (longer_cycle / cycle) + longer_cycle / job.period
     cycle = longer_cycle
     group.push(index)

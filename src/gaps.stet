@@ -43,13 +43,7 @@ pub fn Gaps.new(others: [Slot], period: Length, duration: Length) -> Gaps {
   fences = others
     .map(other => Slot { ..other, period: other.period.gcd(period) })
     .sorted_by(fence => (fence.period, fence.offset % fence.period))
-  var cycles = List<Length>(), cycle: Length = 1
-  for fence in fences {
-    cycle = timing.common_cycle(cycle, fence.period) else panic("it divides the job's period")
-    if cycles.last() != cycle { cycles.push(cycle) }
-  }
-
-  Gaps { duration, fences, cycles }
+  Gaps { duration, fences, cycles: timing.growing_cycles(fences.map(fence => fence.period)) }
 }
 
 // The first time from `from` on at which the job can start, or none if it never can. If the budget

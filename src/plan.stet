@@ -62,10 +62,7 @@ pub fn Plan.cycle_of(self, jobs: [Size]) -> Length {
   claim every job in jobs { job < @jobs.size and result % @jobs[job].period == 0 }
 
   var cycle: Length = 1
-  for job in jobs {
-    cycle = timing.common_cycle(cycle, @jobs[job].period)
-      else panic("the parser has checked that the plan's cycle fits")
-  }
+  for job in jobs { cycle = timing.cycle_with(cycle, @jobs[job].period) }
 
   cycle
 }

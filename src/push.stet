@@ -92,7 +92,7 @@ pub fn Route.new(plan: Plan, chain: Chain) -> Route {
       others_cycle: proof_only(others_cycle),
     })
 
-    cycle = timing.common_cycle(cycle, period) else panic("it divides the plan's cycle")
+    cycle = timing.cycle_with(cycle, period)
   }
 
   Route { legs, readings: cycle / legs[0].period, deadline: chain.deadline }
@@ -160,7 +160,7 @@ fn Route.readings_so_far(self, offset_of: fn(Size) -> Int?, edit budget: Budget)
   var cycle = @legs[0].period
   for leg in @legs {
     if cycle % leg.period == 0 or offset_of(leg.job) is none { continue }
-    cycle = timing.common_cycle(cycle, leg.period) else panic("it divides the plan's cycle")
+    cycle = timing.cycle_with(cycle, leg.period)
   }
 
   cycle / @legs[0].period

@@ -34,9 +34,7 @@ pub fn Sliding.new(plan: Plan, window: Length?) -> Sliding {
     joined = chain.steps.filter_map(step => groups[step])
     slowest = joined.min_by(group => (-plan.jobs[group.leader].period, group.leader)) else continue
     var stride = plan.cycle_of(chain.steps.filter(step => groups[step] is none))
-    for group in joined {
-      stride = timing.common_cycle(stride, group.stride) else panic("it divides the plan's cycle")
-    }
+    for group in joined { stride = timing.cycle_with(stride, group.stride) }
 
     for edit group in groups {
       if group is some(before) and joined.has(before) { group = Group { ..slowest, stride } }

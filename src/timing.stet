@@ -18,6 +18,27 @@ pub fn common_cycle(a: Length, b: Length) -> Length? {
   Length.of(try (a / a.gcd(b)).checked_mul(b))
 }
 
+// The same, for times that divide a plan's cycle.
+pub fn cycle_with(cycle: Length, period: Length) -> Length {
+  claim result % cycle == 0 and result % period == 0
+
+  common_cycle(cycle, period) else panic("the parser has checked that the plan's cycle fits")
+}
+
+// The different times after which the first period repeats, the first two do, and so on. The
+// periods divide a plan's cycle.
+pub fn growing_cycles(periods: [Length]) -> List<Length> {
+  claim every index in 1..result.size { result[index] % result[index - 1] == 0 }
+
+  var cycles = List<Length>(), cycle: Length = 1
+  for period in periods {
+    cycle = cycle_with(cycle, period)
+    if cycles.last() != cycle { cycles.push(cycle) }
+  }
+
+  cycles
+}
+
 pub spec fn start_of(slot: Slot, run: Int) -> Int { slot.offset + run * slot.period }
 
 pub spec fn end_of(slot: Slot, run: Int) -> Int { start_of(slot, run) + slot.duration }

@@ -29,3 +29,6 @@ expect common_cycle(4, 6) == 12
 expect common_cycle(max_time, 10) == max_time
 expect common_cycle(max_time, 3) is none
 expect common_cycle(max_time, max_time - 1) is none
+
+expect growing_cycles([]).is_empty()
+expect growing_cycles([2, 2, 4, 6, 12, 5]) == [2, 4, 12, 60]

@@ -88,15 +88,9 @@ fn is_tied(chain: Chain, plan: Plan, window: Length) -> Bool {
 
 // The times after which more and more of the jobs repeat, from the longest that's still short.
 fn window_lengths(plan: Plan) -> List<Length> {
-  periods = Set.of(plan.jobs.map(job => job.period)).keys().sorted()
-  var found = List<Length>(), cycle: Length = 1
-  for period in periods {
-    cycle = timing.common_cycle(cycle, period) else panic("it divides the plan's cycle")
-    if cycle / periods[0] <= short_cycle { found.clear() }
-    if found.last() != cycle { found.push(cycle) }
-  }
-
-  found
+  cycles = timing.growing_cycles(Set.of(plan.jobs.map(job => job.period)).keys().sorted())
+  short = cycles.count(cycle => cycle / cycles[0] <= short_cycle)
+  cycles[short - 1..]
 }
 
 // Its slow steps could be many windows apart. Without it, each is tried in just one.

@@ -29,6 +29,11 @@ test "agrees with trying every table, however short the first window is" {
   expect tables > 80 and conflicts > 80
 }
 
+test "the first window is the longest cycle that's still short" {
+  expect window_lengths(samples.messages([(64, 1), (1, 1), (32, 1), (96, 1)])) == [32, 64, 192]
+  expect window_lengths(samples.messages([(10, 1), (330, 1)])) == [10, 330]
+}
+
 fn search_briefly(text: Str) -> Verdict {
   plan = parse(text)
   var budget = Budget { left: 100_000 }
