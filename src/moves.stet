@@ -69,6 +69,8 @@ pub fn forced(plan: Plan, homes: [Offset?]) -> Set<Size> {
   var found = Set<Size>()
   for index, job in plan.jobs {
     invariant every earlier in found { earlier < index }
+
+    // Each job that has been found is a move of its own, in every table.
     invariant are_forced(found, plan, homes)
 
     if homes[index] is some(home) and job.fixed is some(at) and at != home {

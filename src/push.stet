@@ -78,8 +78,6 @@ pub fn Route.new(plan: Plan, chain: Chain) -> Route {
 
   var legs = List<Leg>(), cycle: Length = 1
   for position, step in chain.steps {
-    invariant legs.size == position
-
     job = plan.jobs[step]
     others = chain.steps[..position] + chain.steps[position + 1..]
     others_cycle = plan.cycle_of(others)

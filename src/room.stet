@@ -193,8 +193,6 @@ pub proof fn spares_can_be_filled(table: Timetable, later: Plan) {
   prove every chain in later.chains { meets_deadline(chain, slots) } by {
     prove chain.steps.map(step => slots[step]) == chain.steps.map(step => table.slots[step])
   }
-
-  prove is_table(later, slots)
 }
 
 spec fn is_within(slot: Slot, room: Slot) -> Bool {

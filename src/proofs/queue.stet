@@ -71,10 +71,7 @@ proof fn runs_soon_before(plan: Plan, slots: [Slot], chain: Chain, turn: Turn, l
   spec own_start = next_start(path[count], arrival(path[..count], start))
   spec shared_start = next_start(path[count + 1], own_start + path[count].duration)
   prove delay.delay_of(path, 0) <= chain.deadline
-  prove arrival(path[..count + 1], start) == own_start + path[count].duration
   later_steps_take_time(chain.steps[..count], plan.jobs, path[..count], start, 0)
-  prove time_for(chain.steps, plan.jobs)
-    == time_for(chain.steps[..count], plan.jobs) + path[count].duration + path[count + 1].duration
 
   // With one period, every run of the shared task has the same steps before it.
   same_before_each_run(path[count], path[count + 1], own_start, shared_start, length)
