@@ -1,4 +1,5 @@
 import random
+import ./checks { expect_each_job_needed }
 import ./model { with_deadline }
 import ./parse { parse }
 import ./samples
@@ -17,9 +18,7 @@ test "a conflict has no table, but has one without any of its lines" {
     conflict = explain_all_of(plan)
     part = conflict.part
     expect conflict.is_minimal and not model.has_table(part)
-    for gone in part.all_jobs() {
-      expect model.has_table(part.only(part.all_jobs().filter(job => job != gone)))
-    }
+    expect_each_job_needed(part, model.has_table)
 
     for gone in part.chains {
       expect model.has_table(Plan { ..part, chains: part.chains.filter(chain => chain != gone) })

@@ -1,5 +1,5 @@
 import random
-import ./model
+import ./checks { Tally }
 import ./parse { parse }
 import ./samples
 
@@ -9,29 +9,16 @@ fn search_in_order(plan: Plan, steps: Int) -> Verdict {
 }
 
 test "agrees with trying every table, in any order" {
-  var rng = random.new(each(0..10)), tables = 0, conflicts = 0
+  var rng = random.new(each(0..10)), tally = Tally {}
   for _ in 0..500 {
     plan = samples.tiny_plan(edit rng)
     var order = plan.all_jobs()
     var budget = Budget { left: 1_000_000 }
     rng.shuffle(edit order)
-    match search(plan, order, edit budget) {
-      :fits(offsets) => {
-        expect model.is_table(
-          plan,
-          List.filled_by(offsets.size, job => plan.jobs[job].slot(offsets[job])),
-        )
-        tables += 1
-      }
-      :impossible(part) => {
-        expect not model.has_table(plan) and not model.has_table(part)
-        conflicts += 1
-      }
-      :unknown(_) => expect false
-    }
+    tally.compare_with_model(plan, search(plan, order, edit budget))
   }
 
-  expect tables > 150 and conflicts > 150
+  expect tally.tables > 150 and tally.conflicts > 150 and tally.unknown == 0
 }
 
 test "uses the end of the cycle when nothing else is free" {

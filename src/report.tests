@@ -1,6 +1,7 @@
 // These tests read the printed text back, and judge it by the model alone.
 import random
 import ./budget { Budget }
+import ./checks { table_for }
 import ./model { with_deadline }
 import ./parse { parse }
 import ./plan { Job }
@@ -264,11 +265,6 @@ test "a search that gave up isn't printed as a conflict" {
 test "a search that gave up with no job proving hard names none" {
   expect describe(:undecided(parse(clash).only([])))
     == "No table was found, but one may exist.\nA higher --effort searches for longer.\n"
-}
-
-fn table_for(plan: Plan) -> Timetable {
-  :table(table) = solve.solve(plan, 1) else panic("expected a table")
-  table
 }
 
 fn offsets_in(table: Timetable) -> List<Int> { table.slots.map(slot => Int(slot.offset)) }

@@ -1,14 +1,9 @@
 import random
+import ./checks { table_for }
 import ./model
 import ./parse { parse }
 import ./plan { Job, Plan, network }
 import ./samples
-import ./solve
-
-fn table_for(plan: Plan) -> Timetable {
-  :table(table) = solve.solve(plan, 1) else panic("expected a table")
-  table
-}
 
 fn named_rows(table: Timetable, resource: Size) -> List<(Int, Int, Text)> {
   rows_on(table, resource).map(row => {

@@ -1,5 +1,5 @@
 import random
-import ./model
+import ./checks { Tally }
 import ./plan { Chain, Job }
 import ./samples
 import ./timetable
@@ -10,16 +10,13 @@ fn decide_within(plan: Plan, steps: Int) -> Verdict {
 }
 
 test "agrees with trying every table" {
-  var rng = random.new(each(10..20))
+  var rng = random.new(each(10..20)), tally = Tally {}
   for _ in 0..300 {
     plan = samples.tiny_plan(edit rng)
-    match decide_within(plan, 10_000_000) {
-      :fits(offsets) =>
-        expect model.is_table(plan, plan.all_jobs().map(job => plan.jobs[job].slot(offsets[job])))
-      :impossible(part) => expect not model.has_table(plan) and not model.has_table(part)
-      :unknown(_) => expect false
-    }
+    tally.compare_with_model(plan, decide_within(plan, 10_000_000))
   }
+
+  expect tally.unknown == 0
 }
 
 test "finds a table for a busy machine that's known to have one" {

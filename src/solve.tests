@@ -1,4 +1,5 @@
 import random
+import ./checks { expect_each_job_needed }
 import ./conflict { Need }
 import ./model
 import ./parse { parse }
@@ -87,9 +88,7 @@ test "on a real machine, each job of a conflict is needed, and the suggested dea
     :conflict(found) = solve(plan, 1) else continue
     part = found.part
     expect found.is_minimal
-    for gone in part.all_jobs() {
-      expect has_checked_table(part.only(part.all_jobs().filter(job => job != gone)))
-    }
+    expect_each_job_needed(part, has_checked_table)
 
     :deadlines(needed) = found.reason else continue
     for chain, need in needed {
@@ -285,9 +284,7 @@ test "like additions that just fill a pinned machine's gaps fit, and one more is
     found = conflict_in(plan) else panic("there's no table")
     part = found.part
     expect part.chains.is_empty() and not model.additions_fit(part)
-    for gone in part.all_jobs() {
-      expect model.additions_fit(part.only(part.all_jobs().filter(job => job != gone)))
-    }
+    expect_each_job_needed(part, model.additions_fit)
 
     if found.reason is :no_offsets { overlaps += 1 }
   }
@@ -311,9 +308,7 @@ test "like additions find the last gaps in a minute, and one more is a conflict"
 fn expect_sure_answer(plan: Plan) -> Bool {
   found = conflict_in(plan) else return false
   part = found.part
-  for gone in part.all_jobs() {
-    expect has_checked_table(part.only(part.all_jobs().filter(job => job != gone)))
-  }
+  expect_each_job_needed(part, has_checked_table)
 
   :deadlines([need]) = found.reason else return false
   expect need.is_enough and has_checked_table(model.with_deadline(part, 0, need.deadline))

@@ -1,32 +1,22 @@
 import random
-import ./model
+import ./checks { Tally }
 import ./parse { parse }
 import ./samples
 import ./timetable
 import ./timing { Offset }
 
 test "agrees with trying every table, however short the first window is" {
-  var rng = random.new(each(170..175)), tables = 0, conflicts = 0
+  var rng = random.new(each(170..175)), tally = Tally {}
   for _ in 0..300 {
     var plan = samples.tiny_plan(edit rng)
     if rng.below(2) == 0 { plan.jobs[0].fixed = Offset(rng.below(plan.jobs[0].period)) }
     var order = plan.all_jobs(), budget = Budget { left: 10_000_000 }
     rng.shuffle(edit order)
     lengths: List<Length> = [rng.between(1, 6), plan.cycle()]
-    match search_in(lengths, plan, order, edit budget) {
-      :fits(offsets) => {
-        expect model.is_table(plan, plan.all_jobs().map(job => plan.jobs[job].slot(offsets[job])))
-        tables += 1
-      }
-      :impossible(part) => {
-        expect not model.has_table(plan) and not model.has_table(part)
-        conflicts += 1
-      }
-      :unknown(_) => expect false
-    }
+    tally.compare_with_model(plan, search_in(lengths, plan, order, edit budget))
   }
 
-  expect tables > 80 and conflicts > 80
+  expect tally.tables > 80 and tally.conflicts > 80 and tally.unknown == 0
 }
 
 test "the first window is the longest cycle that's still short" {
