@@ -57,12 +57,12 @@ test "a busy machine with a new chain or a longer task gets the fewest moves, if
   for seed in 0..3 {
     var rng = random.new(seed)
     for _ in 0..8 {
-      whole = samples.busy_machine(edit rng)
-      var before = whole.only(whole.all_jobs()[..100]), plenty = Budget { left: 100_000_000 }
+      machine = samples.busy_machine(edit rng)
+      var before = machine.plan, plenty = Budget { left: 100_000_000 }
       :fits(running) = search.decide(before, edit plenty) else panic("these machines have tables")
-      counts.push(expect_fewest(whole, running))
+      counts.push(expect_fewest(machine.with_next_chain, running))
 
-      before.jobs[rng.below(100)].duration *= 2
+      before.jobs[rng.below(before.jobs.size)].duration *= 2
       counts.push(expect_fewest(before, running))
     }
   }

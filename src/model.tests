@@ -91,8 +91,9 @@ fn last_slot_is_valid(plan: Plan, slots: [Slot]) -> Bool {
   )
 }
 
-// The same, for a plan from `samples.axes` or some of its chains, which is too large for that. Some
-// axis is the furthest from the shared task, and has to wait for all of the others.
+// The same as `has_table`, for a plan from `samples.axes` or some of its chains, which is too large
+// to try every offset. Some axis is the furthest from the shared task, and has to wait for all of
+// the others.
 pub fn axes_have_table(plan: Plan) -> Bool {
   for resource in 0..plan.resources.size {
     busy = plan.jobs.sum(job => if job.resource == resource { job.duration } else { 0 })

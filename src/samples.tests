@@ -190,9 +190,16 @@ pub fn with_easy_work(edit rng: random.Rng, axes: Plan) -> Plan {
   plan
 }
 
-// 100 jobs, of which 60 are in five-step chains. Each resource is about 55% busy. Then comes one
-// more chain of the same kind.
-pub fn busy_machine(edit rng: random.Rng, periods: [Int] = [1000, 2000, 4000, 8000]) -> Plan {
+pub data BusyMachine {
+  plan: Plan,             // 100 jobs, of which 60 are in five-step chains.
+  with_next_chain: Plan,  // The same, and then one more chain of that kind.
+}
+
+// With the next chain, each resource is about 55% busy.
+pub fn busy_machine(
+  edit rng: random.Rng,
+  periods: [Int] = [1000, 2000, 4000, 8000],
+) -> BusyMachine {
   var plan = Plan { resources: ["network", "a", "b", "c", "d"] }
   while plan.jobs.size < 105 {
     (first, period) = (plan.jobs.size, periods[rng.below(periods.size)])
@@ -225,16 +232,15 @@ pub fn busy_machine(edit rng: random.Rng, periods: [Int] = [1000, 2000, 4000, 80
     chain.deadline = chain.steps.sum(step => plan.jobs[step].duration) * 3 / 2
   }
 
-  plan
+  BusyMachine { plan: plan.only(plan.all_jobs()[..100]), with_next_chain: plan }
 }
 
 const fast_and_slow = [1000, 1000, 2000, 2000, 4000, 10_000, 20_000, 100_000, 1_000_000, 60_000_000]
 
-// The first 100 jobs of a busy machine, with periods from 1 ms to 60 s and every offset fixed.
+// A busy machine, with periods from 1 ms to 60 s and every offset fixed.
 pub fn pinned_machine(edit rng: random.Rng) -> Plan {
   loop {
-    whole = busy_machine(edit rng, fast_and_slow)
-    var plan = whole.only(whole.all_jobs()[..100]), budget = Budget { left: 2_000_000 }
+    var plan = busy_machine(edit rng, fast_and_slow).plan, budget = Budget { left: 2_000_000 }
     :fits(offsets) = search.decide(plan, edit budget) else continue
     for job, offset in offsets { plan.jobs[job].fixed = offset }
     return plan

@@ -50,7 +50,7 @@ test "packs thousands of like messages, though its turns end in the middle of pl
 test "wherever the budget runs out, a job is only called hard if it competes with another" {
   var rng = random.new(each(190..194)), named = 0, unnamed = 0
   for _ in 0..20 {
-    var plan = samples.busy_machine(edit rng)
+    var plan = samples.busy_machine(edit rng).with_next_chain
     lone = plan.jobs.size
     plan.jobs.push(Job { name: "lone", kind: :task, resource: 5, period: 500, duration: 1 })
     plan.resources.push("aside")
