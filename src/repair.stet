@@ -155,9 +155,10 @@ fn Repair.reluctance(self, job: Size) -> Int {
   if @homes[job] is some(home) and @offsets[job] == home { home_cost } else { 0 }
 }
 
-// A late chain's steps are all placed again, but some of them will get their homes back.
-fn Repair.chain_reluctance(self, chain: Size) -> Int {
-  @plan.chains[chain].steps.sum(step => @reluctance(step)) / 2
+// What it costs to make the chain late. Its steps are then all placed again, but some of them will
+// get their homes back.
+fn Repair.cost_if_late(self, chain: Size) -> Int {
+  @chain_trouble[chain] + @plan.chains[chain].steps.sum(step => @reluctance(step)) / 2
 }
 
 fn Repair.place(edit self, index: Size, edit budget: Budget) {
@@ -260,6 +261,7 @@ fn Repair.cheapest_offset(
   edit budget: Budget,
 ) -> Offset {
   job = @plan.jobs[index]
+  chains = @chains_of[index].map(chain => (chain, @cost_if_late(chain)))
   var best = start, best_cost = Int.max_value(), time = start, next = 0
   for _ in 0..100 + 20 * neighbors.size {
     var cost = 0, step = job.period
@@ -276,14 +278,14 @@ fn Repair.cheapest_offset(
       }
     }
 
-    for chain in @chains_of[index] {
+    for (chain, cost_if_late) in chains {
       if cost >= best_cost { break }
 
       pushes = @routes[chain].pushes(
         each => if each == index { time } else { @offsets[each] },
         edit budget,
       )
-      if not pushes.is_empty() { cost += @chain_trouble[chain] + @chain_reluctance(chain) }
+      if not pushes.is_empty() { cost += cost_if_late }
 
       for push in pushes {
         if push.job == index and push.past != index { step = min(step, push.by) }
