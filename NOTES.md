@@ -35,7 +35,7 @@ These are the rules that neither SPEC.md nor README.md gives.
   period, since a slot that comes often also suits slower work. A slower one that gives way to it
   goes to the longest gap that's found, or is left out if there's none.
 - `% busy` leaves out the spare slots, and is rounded up.
-- `--pin` doesn't keep the plan's comments. Without a table, it changes nothing in the output.
+- `--pin` doesn't keep the plan's comments.
 
 ### Effort
 - Effort is a count of steps and not a time, so a slower computer gives the same table. A different
